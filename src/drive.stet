@@ -3,22 +3,33 @@
 pub const block_count = 6
 pub const pages_per_block = 4
 
+// A block with this much wear is worn out. It can be filled once more, but not erased again.
+pub const max_wear = 3
+
 pub type BlockId = Int where 0 <= it < block_count
+pub type Wear = Int where 0 <= it <= max_wear
 
 // A page that has been written. It goes stale when its file is written somewhere else.
 pub data Page { file: Text, is_live: Bool }
 
 // A block fills in order, so its free pages are the ones that `pages` hasn't reached.
-pub data Block { pages: List<Page> = [] } where pages.size <= pages_per_block
+pub data Block { pages: List<Page> = [], wear: Wear = 0 } where pages.size <= pages_per_block
 
 pub fn Block.free_pages(self) -> Int { pages_per_block - @pages.size }
+
+pub fn Block.live_pages(self) -> Int { @pages.count(page => page.is_live) }
+
+pub fn Block.is_worn_out(self) -> Bool { @wear == max_wear }
+
+// The file that has to move next before the block can be erased.
+pub fn Block.first_survivor(self) -> Text? { @pages.first_where(page => page.is_live)?.file }
 
 pub spec fn Block.copies(self, file: Str) -> Int {
   @pages.count(page => page.is_live and page.file == file)
 }
 
 fn Block.mark_stale(edit self, file: Str) {
-  claim @pages.size == old @pages.size
+  claim @pages.size == old @pages.size and @wear == old @wear
   claim every other: Text {
     @copies(other) == if other == file { 0 } else { old @copies(other) }
   }
@@ -32,19 +43,41 @@ pub type Drive {
   pub readonly blocks: List<Block>,
   // The number of incoming writes that it has taken, which is its player's score.
   pub readonly writes: Size = 0,
+  // The number of pages that it has spent on moving files out of the way of an erase.
+  pub readonly moves: Size = 0,
 } where blocks.size == block_count
   claim every file: Text { @copies(file) <= 1 }
 
 // The number of current copies of a file.
 pub spec fn Drive.copies(self, file: Str) -> Int { @blocks.sum(block => block.copies(file)) }
 
-pub type Refusal = full(BlockId)
+spec fn has_same_files(a: Drive, b: Drive) -> Bool {
+  every file: Text { a.copies(file) == b.copies(file) }
+}
+
+spec fn has_same_wear(a: Drive, b: Drive) -> Bool {
+  every id in 0..block_count { a.blocks[id].wear == b.blocks[id].wear }
+}
+
+pub type Refusal =
+  | full(BlockId)
+  | worn_out(BlockId)
+  | empty(BlockId)
+  // The other blocks don't have enough free pages for this one's survivors.
+  | no_room(BlockId)
+  // A survivor was sent to the block that it's leaving.
+  | being_erased(BlockId)
+  // There wasn't exactly one destination for each survivor.
+  | wrong_count
 
 pub fn Drive.new() -> Drive {
   claim every file: Text { result.copies(file) == 0 }
+  claim every block in result.blocks { block.wear == 0 }
 
   Drive { blocks: List.filled(block_count, Block {}) }
 }
+
+pub fn Drive.free_pages(self) -> Int { @blocks.sum(block => block.free_pages()) }
 
 // Writes an incoming file to the next free page of a block. Its old copy goes stale.
 pub fn Drive.write(edit self, file: Str, to: BlockId) {
@@ -56,9 +89,77 @@ pub fn Drive.write(edit self, file: Str, to: BlockId) {
 
   claim if succeeds { @copies(file) == 1 and @writes == old @writes + 1 }
   claim every other: Text { other == file or @copies(other) == old @copies(other) }
+  claim has_same_wear(self, old self)
+
+  @store(file, to)
+  @writes += 1
+}
+
+fn Drive.store(edit self, file: Str, to: BlockId) {
+  claim succeeds == (old @blocks[to].pages.size < pages_per_block)
+  claim if fails { self == old self }
+  claim if succeeds {
+    @blocks[to].pages.last() == some(Page { file, is_live: true })
+  }
+
+  claim if succeeds { @copies(file) == 1 }
+  claim every other: Text { other == file or @copies(other) == old @copies(other) }
+  claim has_same_wear(self, old self) and @writes == old @writes
 
   if @blocks[to].free_pages() == 0 { fail Refusal.full(to) }
   for edit block in @blocks { block.mark_stale(file) }
   @blocks[to].pages.push(Page { file, is_live: true })
-  @writes += 1
+}
+
+// Says why a block can't be reclaimed, or returns none if it can.
+pub fn Drive.reclaim_refusal(self, id: BlockId) -> Refusal? {
+  block = @blocks[id]
+  if block.is_worn_out() { return :worn_out(id) }
+  if block.pages.is_empty() { return :empty(id) }
+  if block.live_pages() > @free_pages() - block.free_pages() { return :no_room(id) }
+  none
+}
+
+// Returns the drive as it would be partway through a reclaim, when the first survivors of block
+// `from` have moved, each to its destination.
+pub fn Drive.after_moves(self, from: BlockId, destinations: [BlockId]) -> Drive {
+  claim if succeeds { has_same_files(result, self) and has_same_wear(result, self) }
+  claim if succeeds { result.writes == @writes }
+
+  var drive = self
+  for to in destinations {
+    invariant has_same_files(drive, self) and has_same_wear(drive, self)
+    invariant drive.writes == @writes
+
+    if to == from { fail Refusal.being_erased(from) }
+    survivor = drive.blocks[from].first_survivor() else fail Refusal.wrong_count
+    drive.store(survivor, to)
+    drive.moves += 1
+  }
+
+  drive
+}
+
+// Moves each survivor of a block to its destination, and then erases the block.
+pub fn Drive.reclaim(edit self, id: BlockId, destinations: [BlockId]) {
+  claim has_same_files(self, old self) and @writes == old @writes
+  claim if fails { self == old self }
+  claim if succeeds {
+    @blocks[id].pages.is_empty() and @blocks[id].wear == old @blocks[id].wear + 1
+  }
+
+  claim every other in 0..block_count {
+    other == id or @blocks[other].wear == old @blocks[other].wear
+  }
+
+  if @reclaim_refusal(id) is some(refusal) { fail refusal }
+  var drive = @after_moves(id, destinations)
+  if drive.blocks[id].live_pages() > 0 { fail Refusal.wrong_count }
+  drive.blocks[id] = Block { wear: drive.blocks[id].wear + 1 }
+  self = drive
+}
+
+// A dead drive has no free page, and no way to get one.
+pub fn Drive.is_dead(self) -> Bool {
+  @free_pages() == 0 and @blocks.all(block => block.is_worn_out() or block.live_pages() > 0)
 }

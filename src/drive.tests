@@ -1,3 +1,5 @@
+import random
+
 // Shows each block's files, with the stale ones in parentheses, as in "a (b)|b||||".
 fn Drive.picture(self) -> Text {
   @blocks
@@ -21,4 +23,83 @@ test "a full block refuses a write, even of a file that it holds" {
   for file in ["a", "b", "c", "d"] { drive.write(file, 5) }
   expect drive.write("a", 5) fails :full(5)
   expect drive.picture() == "|||||a b c d" and drive.writes == 4
+}
+
+// Writes each letter as a file, and starts the next block at each bar.
+fn drive_with(letters: Str) -> Drive {
+  var drive = Drive.new(), block = 0
+  for letter in letters.chars {
+    if letter == '|' { block += 1 } else { drive.write("{letter}", block) }
+  }
+
+  drive
+}
+
+test "reclaiming moves the survivors in order, and adds one unit of wear" {
+  var drive = drive_with("abac|d")
+  drive.reclaim(0, [1, 3, 1])
+  expect drive.picture() == "|d b c||a||"
+  expect drive.blocks.map(block => block.wear) == [1, 0, 0, 0, 0, 0]
+  expect drive.moves == 3 and drive.writes == 5
+}
+
+test "a reclaim that's refused halfway changes nothing" {
+  var drive = drive_with("ab|cde")
+  expect drive.reclaim(0, [1, 1]) fails :full(1)
+  expect drive.reclaim(0, [1, 0]) fails :being_erased(0)
+  expect drive.reclaim(0, [2]) fails :wrong_count
+  expect drive.reclaim(0, [2, 2, 2]) fails :wrong_count
+  expect drive.reclaim(2, []) fails :empty(2)
+  expect drive == drive_with("ab|cde")
+}
+
+test "a block's own free pages aren't room for its survivors" {
+  expect drive_with("a|bcde|fghi|jklm|nopq|rstu").reclaim_refusal(0) == :no_room(0)
+  expect drive_with("a|bcde|fghi|jklm|nopq|rst").reclaim_refusal(0) is none
+}
+
+test "a worn-out block can be filled once more, but not erased" {
+  var drive = drive_with("a")
+  for _ in 0..3 {
+    drive.reclaim(0, [1])
+    drive.write("a", 0)
+  }
+
+  expect drive.reclaim(0, [2]) fails :worn_out(0)
+  expect drive.picture() == "a|(a) (a) (a)||||"
+}
+
+test "a full drive is dead unless a block has nothing alive" {
+  expect drive_with("aaaa|bbbb|cccc|dddd|eeee|ffff").is_dead()
+  expect not drive_with("aaaa|bbbb|cccc|dddd|eeee|fffa").is_dead()
+}
+
+test "random play runs until the drive is dead, and keeps every file" (seed: u32) {
+  var rng = random.new(seed), drive = Drive.new(), written = Set<Text>()
+  while not drive.is_dead() {
+    id = rng.below(block_count)
+    if rng.below(3) > 0 {
+      file = "file {rng.below(12)}"
+      drive.write(file, id) catch _ { continue }
+      written.add(file)
+    } else if drive.reclaim_refusal(id) is none {
+      // A reclaim that's allowed can always be finished, wherever its first survivors go.
+      var destinations = List<BlockId>()
+      while destinations.size < drive.blocks[id].live_pages() {
+        to = rng.below(block_count)
+        _ = drive.after_moves(id, destinations + [to]) catch _ { continue }
+        destinations.push(to)
+      }
+
+      drive.reclaim(id, destinations)
+    }
+
+    live = drive.blocks.flat_map(block => block.pages.filter(page => page.is_live))
+    expect live.map(page => page.file).sorted() == written.keys().sorted()
+  }
+
+  for id in 0..block_count {
+    expect drive.write("a", id) fails :full(_)
+    expect drive.reclaim_refusal(id) is not none
+  }
 }

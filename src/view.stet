@@ -39,5 +39,10 @@ fn show_block(id: BlockId, block: Block) {
 fn refusal_text(refusal: Refusal) -> Text {
   match refusal {
     :full(block) => "Block {block + 1} is full."
+    :worn_out(block) => "Block {block + 1} is worn out, and can't be erased again."
+    :empty(block) => "Block {block + 1} is already empty."
+    :no_room(block) => "The other blocks have no room for what's alive in block {block + 1}."
+    :being_erased(block) => "Block {block + 1} is the one being erased. Choose another."
+    :wrong_count => "Each live page needs one place to go."
   }
 }
