@@ -9,6 +9,8 @@ pub const max_wear = 3
 pub type BlockId = Int where 0 <= it < block_count
 pub type Wear = Int where 0 <= it <= max_wear
 
+pub const block_ids: List<BlockId> = [0, 1, 2, 3, 4, 5]
+
 // A page that has been written. It goes stale when its file is written somewhere else.
 pub data Page { file: Text, is_live: Bool }
 
@@ -18,6 +20,8 @@ pub data Block { pages: List<Page> = [], wear: Wear = 0 } where pages.size <= pa
 pub fn Block.free_pages(self) -> Int { pages_per_block - @pages.size }
 
 pub fn Block.live_pages(self) -> Int { @pages.count(page => page.is_live) }
+
+pub fn Block.stale_pages(self) -> Int { @pages.count(page => not page.is_live) }
 
 pub fn Block.is_worn_out(self) -> Bool { @wear == max_wear }
 
@@ -162,4 +166,17 @@ pub fn Drive.reclaim(edit self, id: BlockId, destinations: [BlockId]) {
 // A dead drive has no free page, and no way to get one.
 pub fn Drive.is_dead(self) -> Bool {
   @free_pages() == 0 and @blocks.all(block => block.is_worn_out() or block.live_pages() > 0)
+}
+
+// The blocks that can be reclaimed now, and have a stale page to win back.
+pub fn Drive.worth_reclaiming(self) -> List<BlockId> {
+  block_ids.filter(id => @reclaim_refusal(id) is none and @blocks[id].stale_pages() > 0)
+}
+
+// Returns true if a write would give up the last chance to win back a page. That's for good, since
+// each later write takes a free page and makes at most one survivor stale.
+pub fn Drive.is_dead_end(self, file: Str, to: BlockId) -> Bool {
+  var drive = self
+  drive.write(file, to)
+  drive.worth_reclaiming().is_empty() and not @worth_reclaiming().is_empty()
 }

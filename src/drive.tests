@@ -103,3 +103,25 @@ test "random play runs until the drive is dead, and keeps every file" (seed: u32
     expect drive.reclaim_refusal(id) is not none
   }
 }
+
+test "a write is a dead end if it takes the room that the last possible erase needs" {
+  drive = drive_with("aabb|cdef|ghij|klmn|opqr|st")
+  expect drive.worth_reclaiming() == [0]
+  expect drive.is_dead_end("c", 5)
+  expect not drive.is_dead_end("a", 5)  // That leaves only one survivor to move.
+  expect not drive_with("abcd|efgh|ijkl|mnop|qrst|uv").is_dead_end("w", 5)  // Nothing is given up.
+}
+
+test "no later write undoes a dead end" (steps: List<(u8, BlockId)>) {
+  var drive = drive_with("aabc|ddef|gghi|jklm|nop|q")
+  var is_past_saving = false
+  for (letter, to) in steps {
+    file = "{Char('a' + letter % 20)}"
+    if drive.blocks[to].free_pages() == 0 { continue }
+    if drive.is_dead_end(file, to) { is_past_saving = true }
+    drive.write(file, to)
+    if is_past_saving {
+      expect block_ids.all(id => drive.reclaim_refusal(id) is not none)
+    }
+  }
+}
