@@ -1,0 +1,47 @@
+// The recent writes. It's all that any player is told about the workload.
+
+pub const window = 28
+
+// The names of the last files written, oldest first. The last of them is the incoming write.
+pub type History { pub readonly files: List<Text> } where 1 <= files.size <= window
+
+// A guess from a file's history, counted in writes.
+pub data Forecast {
+  // The average distance between its rewrites.
+  gap: Int,
+  // How long its current copy is likely to stay alive.
+  due_in: Int,
+}
+
+pub type Heat = hot | warm | cold
+
+// A file that's rewritten at least this often is hot.
+const max_hot_gap = 6
+
+pub fn History.new(first: Str) -> History { History { files: [first] } }
+
+pub fn History.incoming(self) -> Str { @files[@files.size - 1] }
+
+pub fn History.record(edit self, file: Str) {
+  claim @files == (old @files + [file]).last_items(window)
+
+  self = History { files: @files.last_items(window - 1) + [file] }
+}
+
+// Returns none if the file shows no rhythm, or has missed two beats of the one that it had.
+pub fn History.forecast(self, file: Str) -> Forecast? {
+  first = try @files.find_where(name => name == file)
+  last = try @files.find_last_where(name => name == file)
+  rewrites = @files.count(name => name == file) - 1
+  if rewrites == 0 { return none }
+
+  gap = (last - first + rewrites / 2) / rewrites
+  age = @files.size - 1 - last
+  if age >= 2 * gap { return none }
+  Forecast { gap, due_in: max(gap - age, 1) }  // A file that's late is expected next.
+}
+
+pub fn History.heat(self, file: Str) -> Heat {
+  forecast = @forecast(file) else return :cold
+  if forecast.gap <= max_hot_gap { :hot } else { :warm }
+}

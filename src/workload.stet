@@ -1,0 +1,84 @@
+// The source of the writes. It's the only thing that knows the future.
+import random
+import ./history { History, window }
+import ./level { Job, Level, Schedule }
+
+// The same level and puzzle number always give the same writes.
+pub type Puzzle = Int where 1 <= it <= 99_999
+
+// The files that are written only once all fall due within this many writes of the start.
+const settling_time = 16
+
+// A day lasts this many writes, and so does a night.
+const shift_length = 36
+
+// `due` is none for a job that isn't going to run.
+type Timer { job: Job, due: Int? }
+
+// A job that's off its shift waits, however late that makes it.
+fn Timer.next_run(self, now: Int) -> Int? {
+  if is_on_shift(@job.schedule, now) { @due } else { none }
+}
+
+pub type Workload {
+  rng: random.Rng,
+  timers: List<Timer>,
+  // The files that the running job has yet to write.
+  pending: List<Text> = [],
+  now: Int = 0,
+}
+
+// Returns a workload that has been running for a while, so that even the first write has a history.
+pub fn start(level: Level, puzzle: Puzzle) -> (Workload, History) {
+  var workload = Workload { rng: random.stream(puzzle, Int(level)), timers: [] }
+  for job in level.jobs() {
+    due: Int? = if period(job.schedule) is some(writes) { workload.rng.below(writes) } else { none }
+    workload.timers.push(Timer { job, due })
+  }
+
+  var history = History.new(workload.next())
+  for _ in 1..window { history.record(workload.next()) }
+
+  for edit timer in workload.timers {
+    if timer.job.schedule is :once { timer.due = workload.now + workload.rng.below(settling_time) }
+  }
+
+  (workload, history)
+}
+
+// Returns the name of the next file to be written.
+pub fn Workload.next(edit self) -> Text {
+  if @pending.is_empty() { @run_next_job() }
+  @now += 1
+  @pending.remove(0)
+}
+
+// Time is counted in writes, so the job that's due first runs at once, even if that's early.
+fn Workload.run_next_job(edit self) {
+  first = @timers.find_min_by(timer => timer.next_run(@now) else Int.max_value())
+    else panic("every level has jobs")
+
+  edit timer = @timers[first]
+  @pending = timer.job.files
+  timer.due = if period(timer.job.schedule) is some(writes) {
+    @now + @rng.between(writes - writes / 4, writes + writes / 4)
+  } else {
+    none
+  }
+}
+
+fn period(schedule: Schedule) -> Int? {
+  match schedule {
+    :once => none
+    :always(writes) | :by_day(writes) | :by_night(writes) => writes
+  }
+}
+
+fn is_on_shift(schedule: Schedule, now: Int) -> Bool {
+  is_day = now / shift_length % 2 == 0
+  match schedule {
+    :once | :always(_) => true
+    :by_day(_) => is_day
+    :by_night(_) => not is_day
+  }
+}
