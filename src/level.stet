@@ -17,39 +17,46 @@ fn job(schedule: Schedule, names: Str) -> Job {
   Job { schedule, files: names.words().map(name => copy name) }
 }
 
-// Files that are written once each, at separate times.
-fn keepsakes(names: Str) -> List<Job> { names.words().map(name => job(:once, name)) }
-
-pub fn Level.jobs(self) -> List<Job> {
-  match self {
+fn routine_jobs(level: Level) -> List<Job> {
+  match level {
     :weather => [
       job(:always(3), "wind.log"),
       job(:always(4), "temp.log"),
       job(:always(5), "rain.log"),
     ]
-      + keepsakes(
-        "boot.img site.map logo.png help.txt cert.pem 1998.zip 1999.zip font.ttf mast.cfg gps.dat"
-      )
     :laptop => [
       job(:always(4), "swap.sys"),
       job(:always(8), "mail.db mail.idx"),
       job(:always(12), "book.tex book.pdf book.bak"),
-    ] + keepsakes("cat.jpg dog.jpg song.mp3 film.mkv tax.pdf cv.doc game.exe map.svg")
+    ]
     :build => [
       job(:always(4), "ci.log"),
       job(:always(6), "queue.db"),
       job(:always(9), "main.c main.o"),
       job(:always(12), "test.out"),
-      job(:always(20), "app.exe app.sym app.sig"),
-    ] + keepsakes("cc.exe libc.a LICENSE stdio.h v1.tar v2.tar key.pem")
+      job(:always(20), "app.exe app.sym"),
+    ]
     :observatory => [
       job(:always(6), "dome.log"),
       job(:by_day(4), "sun.raw"),
-      job(:by_day(7), "tour.db tour.idx"),
+      job(:by_day(7), "tour.db"),
       job(:by_night(4), "star.raw"),
-      job(:by_night(7), "moon.raw moon.fit"),
-    ] + keepsakes("lens.cal sky.map m31.jpg m42.jpg mars.jpg boot.img rota.txt")
+      job(:by_night(7), "moon.raw"),
+    ]
   }
+}
+
+// The files that are written once each, at separate times. They fill at least two blocks, which
+// leaves a player room to do better than Sorter, who only parks one block of them.
+table keepsakes(level: Level) -> Str {
+  :weather     => "boot.img site.map logo.png help.txt cert.pem 98.zip 99.zip ui.ttf mast.cfg gps.db"
+  :laptop      => "cat.jpg dog.jpg song.mp3 film.mkv tax.pdf cv.doc game.exe map.svg"
+  :build       => "cc.exe make.exe libc.a stdio.h LICENSE v1.tar v2.tar key.pem"
+  :observatory => "m1.jpg m31.jpg m42.jpg m57.jpg sky.map lens.cal os.img rota.txt ngc.db ui.ttf"
+}
+
+pub fn Level.jobs(self) -> List<Job> {
+  routine_jobs(self) + keepsakes(self).words().map(name => job(:once, name))
 }
 
 pub fn Level.files(self) -> List<Text> { @jobs().flat_map(job => job.files) }
