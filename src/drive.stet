@@ -94,6 +94,7 @@ pub fn Drive.write(edit self, file: Str, to: BlockId) {
   claim if succeeds { @copies(file) == 1 and @writes == old @writes + 1 }
   claim every other: Text { other == file or @copies(other) == old @copies(other) }
   claim has_same_wear(self, old self)
+  claim if (old self).is_dead() { fails }
 
   @store(file, to)
   @writes += 1
@@ -147,6 +148,7 @@ pub fn Drive.after_moves(self, from: BlockId, destinations: [BlockId]) -> Drive 
 // Moves each survivor of a block to its destination, and then erases the block.
 pub fn Drive.reclaim(edit self, id: BlockId, destinations: [BlockId]) {
   claim has_same_files(self, old self) and @writes == old @writes
+  claim if (old self).is_dead() { fails }
   claim if fails { self == old self }
   claim if succeeds {
     @blocks[id].pages.is_empty() and @blocks[id].wear == old @blocks[id].wear + 1

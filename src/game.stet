@@ -1,0 +1,83 @@
+// One game: the player and the rivals each have a drive, and all of them get the same writes.
+import ./drive { BlockId, Drive }
+import ./history { History }
+import ./level { Level }
+import ./rival { Rival }
+import ./workload { Puzzle, Workload }
+
+pub data Opponent { rival: Rival, drive: Drive }
+
+pub type Game {
+  pub readonly level: Level,
+  pub readonly puzzle: Puzzle,
+  workload: Workload,
+  pub readonly history: History,
+  // The number of writes that have been dealt with, not counting the incoming one.
+  pub readonly rounds: Size = 0,
+  pub readonly drive: Drive,
+  pub readonly opponents: List<Opponent>,
+}
+  // Nobody who's still playing has skipped a write, or taken an extra one.
+  claim @drive.is_dead() or @drive.writes == @rounds
+  claim every opponent in @opponents {
+    opponent.drive.is_dead() or opponent.drive.writes == @rounds
+  }
+
+pub fn Game.new(level: Level, puzzle: Puzzle) -> Game {
+  claim every opponent in result.opponents { opponent.drive == result.drive }
+
+  var (writes, history) = workload.start(level, puzzle)
+  history.record(writes.next())
+  drive = Drive.new()
+  opponents = Rival.all.map(rival => Opponent { rival, drive })
+  Game { level, puzzle, workload: writes, history, drive, opponents }
+}
+
+// Writes the incoming file to a block of the player's drive, and lets the rivals take their turns.
+pub fn Game.place(edit self, block: BlockId) {
+  // The rivals' moves follow from what the player was shown. The workload has no say in them.
+  claim if succeeds { @opponents == after_turns(old @opponents, old @history) }
+  claim if succeeds { @drive.copies((old @history).incoming()) == 1 }
+  claim if fails { identical(self, old self) }
+
+  @drive.write(@history.incoming(), block)
+  @opponents = after_turns(@opponents, @history)
+  @rounds += 1
+  @history.record(@workload.next())
+}
+
+// Gives the next write to the rivals alone, to see how long they last once the player is out.
+pub fn Game.play_on(edit self) {
+  require @drive.is_dead()
+
+  claim @opponents == after_turns(old @opponents, old @history)
+
+  @opponents = after_turns(@opponents, @history)
+  @rounds += 1
+  @history.record(@workload.next())
+}
+
+fn after_turns(opponents: [Opponent], history: History) -> List<Opponent> uses nothing {
+  opponents.map(opponent => Opponent {
+    ..opponent,
+    drive: opponent.rival.play(opponent.drive, history),
+  })
+}
+
+// Reclaiming doesn't end the player's turn, so the same write is still waiting afterward.
+pub fn Game.reclaim(edit self, block: BlockId, destinations: [BlockId]) {
+  claim identical(self, Game { ..old self, drive: @drive })
+
+  @drive.reclaim(block, destinations)
+}
+
+pub fn Game.is_over(self) -> Bool {
+  @drive.is_dead() and @opponents.all(opponent => opponent.drive.is_dead())
+}
+
+// The rivals whose drives took fewer writes than the player's. A tie doesn't count.
+pub fn Game.outlasted(self) -> List<Rival> {
+  @opponents
+    .filter(opponent => opponent.drive.writes < @drive.writes)
+    .map(opponent => opponent.rival)
+}

@@ -1,0 +1,51 @@
+// Writes to the first block that has room, and never erases.
+fn Game.place_anywhere(edit self) {
+  @place(@drive.blocks.find_where(block => block.free_pages() > 0) else panic("a page is free"))
+}
+
+fn live_files(drive: Drive) -> List<Text> {
+  drive.blocks
+    .flat_map(block => block.pages)
+    .filter(page => page.is_live)
+    .map(page => page.file)
+    .sorted()
+}
+
+test "all three drives get the same writes" (level: Level, puzzle: Puzzle) {
+  var game = Game.new(level, puzzle)
+  for round in 1..=24 {
+    game.place_anywhere()
+    for opponent in game.opponents {
+      expect opponent.drive.writes == round and live_files(opponent.drive) == live_files(game.drive)
+    }
+  }
+}
+
+test "the rivals move the same whatever the future holds" (puzzle: Puzzle, other: Puzzle) {
+  var game = Game.new(:laptop, puzzle)
+  for _ in 0..24 {
+    var twin = Game { ..game, workload: workload.start(:weather, other).0 }
+    game.place_anywhere()
+    twin.place_anywhere()
+    expect twin.opponents == game.opponents
+  }
+}
+
+test "a refused write and a reclaim both leave the same write waiting" {
+  var game = Game.new(:weather, 1)
+  for _ in 0..4 { game.place(0) }
+  waiting = game
+  expect game.place(0) fails :full(0)
+  game.reclaim(0, List.filled(game.drive.blocks[0].live_pages(), 1))
+  expect game.history == waiting.history and game.opponents == waiting.opponents
+}
+
+test "the rivals play on after the player's drive dies" {
+  var game = Game.new(:weather, 1)
+  for round in 0..24 { game.place(round % 6) }
+  expect game.drive.is_dead() and not game.is_over()
+
+  while not game.is_over() { game.play_on() }
+  expect game.opponents.map(opponent => opponent.drive.writes) == [63, 72]
+  expect game.drive.writes == 24 and game.outlasted().is_empty()
+}
