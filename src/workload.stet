@@ -7,7 +7,7 @@ import ./level { Job, Level, Schedule }
 pub type Puzzle = Int where 1 <= it <= 99_999
 
 // The files that are written only once all fall due within this many writes of the start.
-const settling_time = 16
+const settling_time = 24
 
 // A day lasts this many writes, and so does a night.
 const shift_length = 36
