@@ -6,8 +6,9 @@ import io
 import screen_io { ScreenIo }
 import terminal
 import extra/term_ui as ui
-import ./app { App }
-import ./view
+import ./board
+import ./game { Game }
+import ./play { Play }
 
 // A puzzle about placing writes in a tiny drive that can only be erased by the block.
 data Options is cli.Cli {}
@@ -16,11 +17,11 @@ data Options is cli.Cli {}
 const time_to_stop = 5s
 
 // Takes over the terminal, runs the view until it ends, and then puts the terminal back.
-fn run_on_screen(edit app: App) -> ui.Ending {
+fn run_on_screen(edit app: Play) -> ui.Ending {
   (ending, received) = terminal.full_screen(time_to_stop, screen => with ScreenIo = screen.io() {
     options = ui.Options { uses_mouse: false, uses_alt: false }
     ui.run(edit app, options, (edit draft, edit provider) => with ui.View = edit provider {
-      view.show(edit draft)
+      board.show(edit draft)
     })
   })
 
@@ -31,7 +32,7 @@ fn run_on_screen(edit app: App) -> ui.Ending {
 
 fn main() -> u8 {
   _ = cli.read<Options>("erase-by-the-block") catch e { return cli.report(e) }
-  var app = App.new()
+  var app = Play.new(Game.new(:weather, 1))
   ending = run_on_screen(edit app) catch e {
     return io.report(1, "erase-by-the-block: can't use the terminal: {e}")
   }

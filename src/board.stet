@@ -1,0 +1,169 @@
+// The screen of a game in progress, and its keys.
+import extra/term_ui as ui
+import extra/tui { Run, Style }
+import ./drive { BlockId, Drive, Page, Refusal, block_ids, max_wear, pages_per_block }
+import ./game { Game }
+import ./history { History, window }
+import ./look { alarm, heat_style, muted, name_width, run, strong, timeline }
+import ./play { Play }
+
+const block_keys = ['1', '2', '3', '4', '5', '6']
+const block_width = 13
+const history_rows = 8
+
+// This runs again after every key, so it changes the state only inside a handler.
+pub fn show(edit play: Play) {
+  shown = play.shown_drive()
+  ui.row(() => {
+    ui.label("ERASE BY THE BLOCK", style: strong)
+    ui.spacer()
+    ui.label("{play.game.level.title}, puzzle {play.game.puzzle}", style: muted)
+  })
+
+  ui.row(() => for id in block_ids { show_block(play, shown, id) })
+  show_question(play)
+  ui.spacer()
+  show_history(play.game, play.file_in_hand())
+  ui.spacer()
+  show_score("You", shown, play.game.history)
+  for opponent in play.game.opponents {
+    show_score(opponent.rival.title, opponent.drive, play.game.history)
+  }
+
+  ui.label(keys_text(play), style: muted)
+
+  for id in block_ids {
+    if ui.is_pressed(:char(block_keys[id])) { play.choose(id) }
+  }
+
+  if ui.is_pressed(:char('e')) { play.start_erase() }
+  if ui.is_pressed(:escape) { play.cancel() }
+  if ui.is_pressed(:char('q')) { ui.quit() }
+}
+
+fn show_block(play: Play, shown: Drive, id: BlockId) {
+  block = shown.blocks[id]
+  life = if block.is_worn_out() { "worn" } else { "♥".repeat(max_wear - block.wear) }
+  ui.panel(
+    "{id + 1} {life}",
+    width: :fixed(block_width),
+    height: :fixed(pages_per_block + 2),
+    border_style: border_style(play, shown, id),
+    children: () => for page in block.pages { show_page(play, page) },
+  )
+}
+
+// A live page shows how many more writes it's likely to last.
+fn show_page(play: Play, page: Page) {
+  if not page.is_live { return ui.label("░".repeat(block_width - 2), style: muted) }
+
+  history = play.game.history
+  life = if page.file == history.incoming() {
+    "0"
+  } else if history.forecast(page.file) is some(forecast) {
+    "{forecast.due_in}"
+  } else {
+    "-"
+  }
+
+  style = Style { ..heat_style(history.heat(page.file)), reverse: page.file == play.file_in_hand() }
+  ui.label(page.file.pad_end(name_width) + life.pad_start(3), style: style)
+}
+
+// The blocks that can be chosen now stand out from the others.
+fn border_style(play: Play, shown: Drive, id: BlockId) -> Style {
+  if play.step is :moving(from, _) and from == id { return alarm }
+  is_open = if play.step is :choosing_erase {
+    shown.reclaim_refusal(id) is none
+  } else {
+    shown.blocks[id].free_pages() > 0
+  }
+
+  if is_open { strong } else { muted }
+}
+
+fn show_question(play: Play) {
+  history = play.game.history
+  file = play.file_in_hand()
+  heading = if play.step is :moving(_, _) { "Move" } else { "Write {play.game.drive.writes + 1}" }
+  rhythm = if history.forecast(file) is some(forecast) {
+    "{history.heat(file)}, about every {forecast.gap.with_noun("write", "writes")}"
+  } else {
+    "cold, no rhythm seen"
+  }
+
+  ui.styled_text(
+    [run(heading.pad_end(10), strong)] + timeline(history, file, true) + [run("  {rhythm}")],
+    wraps: false,
+  )
+
+  if play.refusal is some(refusal) { return ui.label(refusal_text(refusal), style: alarm) }
+  ui.label(question(play), style: if play.step is :warned(_) { alarm } else { Style {} })
+}
+
+fn question(play: Play) -> Text {
+  match play.step {
+    :placing if play.game.drive.free_pages() == 0 => "No page is free. Press e to erase a block."
+    :placing => "Write it to which block?"
+    :warned(block) =>
+      "That leaves no room to erase, ever. Press e to erase first, or {block + 1} to insist."
+    :choosing_erase => "Erase which block?"
+    :moving(from, _) => "It's still alive in block {from + 1}. Move it to which block?"
+  }
+}
+
+fn refusal_text(refusal: Refusal) -> Text {
+  match refusal {
+    :full(block) => "Block {block + 1} is full."
+    :worn_out(block) => "Block {block + 1} is worn out, and can't be erased again."
+    :empty(block) => "Block {block + 1} is already empty."
+    :no_room(block) => "The other blocks have no room for what's alive in block {block + 1}."
+    :being_erased(block) => "Block {block + 1} is the one being erased. Choose another."
+    :wrong_count => "Each live page needs one place to go."
+  }
+}
+
+// Shows all of the history that the rivals are given.
+fn show_history(game: Game, in_hand: Str) {
+  ui.label("The last {window} writes, with the newest at the right", style: muted)
+  ui.row(height: :fixed(history_rows), gap: 4, children: () => {
+    for files in game.level.files().chunks(history_rows) {
+      ui.column(
+        () => for file in files {
+          ui.styled_text(timeline(game.history, file, file == in_hand), wraps: false)
+        }
+      )
+    }
+  })
+}
+
+// One row for a player: the score, and the drive in miniature, with each block's erases left.
+fn show_score(name: Str, drive: Drive, history: History) {
+  var runs: List<Run> = [
+    run("{name.pad_end(7)}{"{drive.writes}".pad_start(2)} written", strong),
+    run(" {"{drive.moves}".pad_start(2)} moved ", muted),
+  ]
+
+  for block in drive.blocks {
+    runs.push(run(" "))
+    for page in block.pages {
+      runs.push(
+        if page.is_live { run("■", heat_style(history.heat(page.file))) } else { run("░", muted) }
+      )
+    }
+
+    runs.push(run("·".repeat(block.free_pages()), muted))
+    runs.push(run(if block.is_worn_out() { "   " } else { "♥{max_wear - block.wear} " }))
+  }
+
+  if drive.is_dead() { runs.push(run("out", alarm)) }
+  ui.styled_text(runs, wraps: false)
+}
+
+fn keys_text(play: Play) -> Str {
+  match play.step {
+    :placing | :warned(_) => "1-6 write there   e erase a block   q quit"
+    :choosing_erase => "1-6 erase that block   Esc cancel"
+    :moving(_, _) => "1-6 move it there   Esc cancel the whole erase"
+  }
+}

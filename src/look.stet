@@ -1,0 +1,25 @@
+// The styles and small pictures that the screens share.
+import extra/tui { Run, Style }
+import ./history { Heat, History }
+
+pub const strong = Style { bold: true }
+pub const muted = Style { dim: true }
+pub const alarm = Style { color: :red, bold: true }
+
+// No file's name is longer than this.
+pub const name_width = 8
+
+pub table heat_style(heat: Heat) -> Style {
+  :hot  => Style { color: :red }
+  :warm => Style { color: :yellow }
+  :cold => Style { color: :cyan }
+}
+
+pub fn run(text: Str, style: Style = Style {}) -> Run { Run { text, style } }
+
+// A file's name, and then a mark for each recent write, with the incoming one at the right.
+pub fn timeline(history: History, file: Str, is_in_hand: Bool) -> List<Run> {
+  style = heat_style(history.heat(file))
+  [run(file.pad_end(name_width), Style { ..style, reverse: is_in_hand }), run(" ")]
+    + history.files.map(name => if name == file { run("■", style) } else { run("·", muted) })
+}
