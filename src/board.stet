@@ -11,9 +11,13 @@ const block_keys = ['1', '2', '3', '4', '5', '6']
 const block_width = 13
 const history_rows = 8
 
+// How long each write takes when the rivals play on alone.
+const rival_pace = 100ms
+
 // This runs again after every key, so it changes the state only inside a handler.
 pub fn show(edit play: Play) {
   shown = play.shown_drive()
+  is_out = play.game.drive.is_dead()
   ui.row(() => {
     ui.label("ERASE BY THE BLOCK", style: strong)
     ui.spacer()
@@ -21,7 +25,7 @@ pub fn show(edit play: Play) {
   })
 
   ui.row(() => for id in block_ids { show_block(play, shown, id) })
-  show_question(play)
+  if is_out { show_ending(play.game) } else { show_question(play) }
   ui.spacer()
   show_history(play.game, play.file_in_hand())
   ui.spacer()
@@ -32,13 +36,22 @@ pub fn show(edit play: Play) {
 
   ui.label(keys_text(play), style: muted)
 
+  if not is_out {
+    handle_keys(edit play)
+  } else if not play.game.is_over() and ui.every("play on", rival_pace) {
+    play.play_on()
+  }
+
+  if ui.is_pressed(:char('q')) { ui.quit() }
+}
+
+fn handle_keys(edit play: Play) {
   for id in block_ids {
     if ui.is_pressed(:char(block_keys[id])) { play.choose(id) }
   }
 
   if ui.is_pressed(:char('e')) { play.start_erase() }
   if ui.is_pressed(:escape) { play.cancel() }
-  if ui.is_pressed(:char('q')) { ui.quit() }
 }
 
 fn show_block(play: Play, shown: Drive, id: BlockId) {
@@ -112,6 +125,38 @@ fn question(play: Play) -> Text {
   }
 }
 
+fn show_ending(game: Game) {
+  unused = game.drive.blocks.sum(block => max_wear - block.wear)
+  cause = if unused == 0 {
+    "every block is full and worn out"
+  } else {
+    "it had no room to use its last {unused.with_noun("erase", "erases")}"
+  }
+
+  ui.label("Your drive died after {game.drive.writes} writes: {cause}.")
+  if not game.is_over() {
+    return ui.label("The writes go on without you…", style: muted)
+  }
+
+  is_win = game.outlasted().size == game.opponents.size
+  ui.label(verdict(game), style: Style { color: if is_win { :green } else { :yellow }, bold: true })
+}
+
+fn verdict(game: Game) -> Text {
+  best = game.opponents.max_by(opponent => opponent.drive.writes) else panic("there are rivals")
+  lead = game.drive.writes - best.drive.writes
+  if lead > 0 {
+    return "You win! You outlasted both rivals, by {lead.with_noun("write", "writes")}."
+  }
+
+  beaten = game.outlasted().map(rival => "You outlasted {rival.title}. ").join("")
+  if lead == 0 {
+    return "{beaten}You tied with {best.rival.title}, so one more write would win."
+  }
+
+  "{beaten}{best.rival.title} wins, {(-lead).with_noun("write", "writes")} ahead of you."
+}
+
 fn refusal_text(refusal: Refusal) -> Text {
   match refusal {
     :full(block) => "Block {block + 1} is full."
@@ -161,6 +206,7 @@ fn show_score(name: Str, drive: Drive, history: History) {
 }
 
 fn keys_text(play: Play) -> Str {
+  if play.game.drive.is_dead() { return "q quit" }
   match play.step {
     :placing | :warned(_) => "1-6 write there   e erase a block   q quit"
     :choosing_erase => "1-6 erase that block   Esc cancel"

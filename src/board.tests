@@ -1,12 +1,17 @@
 // A Session runs the view with no terminal.
 import ./level { Level }
+import ./workload { Puzzle }
 
-// Returns the text on the screen after these keys are typed.
-fn screen_after(keys: Str) -> Text {
-  var play = Play.new(Game.new(:weather, 1)), session = ui.Session.new((78, 24))
+// Returns the text on the screen after these keys are typed, and then some time has passed.
+fn screen_after(keys: Str, puzzle: Puzzle = 1, seconds: Size = 0) -> Text {
+  var play = Play.new(Game.new(:weather, puzzle)), session = ui.Session.new((78, 24))
   session.send_keys(keys, uses_alt: false)
-  frame = session.render((edit provider) => with ui.View = edit provider { show(edit play) })
-  frame.text()
+  for _ in 0..10 * seconds {
+    _ = session.render((edit provider) => with ui.View = edit provider { show(edit play) })
+    session.advance(100ms)
+  }
+
+  session.render((edit provider) => with ui.View = edit provider { show(edit play) }).text()
 }
 
 // Ten writes, which leave only gps.db alive in block 1.
@@ -79,4 +84,33 @@ test "a write that would end all erasing has to be chosen twice in a row" {
   expect screen_after("{nearly_full}6").contains("23 written")
   expect screen_after("{nearly_full}616") == screen_after("{nearly_full}6")
   expect screen_after("{nearly_full}66").contains("You    24 written")
+}
+
+test "once the player is out, keys do nothing, and the rivals play on" {
+  expect screen_after("{nearly_full}66").contains("The writes go on without you")
+  expect screen_after("{nearly_full}66e11") == screen_after("{nearly_full}66")
+
+  ending = screen_after("{nearly_full}66", seconds: 10)
+  expect ending.contains("died after 24 writes: it had no room to use its last 18 erases.")
+  expect ending.contains("\nSorter wins, 52 writes ahead of you.")
+}
+
+test "a whole game can be won" {
+  keys = "1211213233234e111114e3e1334433551111e4455444666e556555e44444e66666"
+    + "e55555e66e4e244442e52e35555226663333e22222e33333e22222e666e1661111"
+  ending = screen_after(keys, puzzle: 4)
+  expect ending.contains("Your drive died after 81 writes: every block is full and worn out.")
+  expect ending.contains("You win! You outlasted both rivals, by 5 writes.")
+}
+
+test "a tie isn't a win" {
+  keys = "1111233332424442e2555656662222e11111e33e444434e6666633e44e24442e12"
+    + "22e311333113e66666e3e533335555e66e2662222e55555e16111e515e45554444"
+  expect screen_after(keys, puzzle: 7).contains("You outlasted Greedy. You tied with Sorter")
+}
+
+test "outlasting one rival isn't a win" {
+  keys = "112113223332e111114e15554e2511114462e332663622e6336666e44444e66"
+    + "e2622e366223333e2e522225555e44444e33333e555e4455444e555e6556666"
+  expect screen_after(keys, seconds: 1).contains("You outlasted Greedy. Sorter wins, 1 write ahead")
 }

@@ -36,6 +36,9 @@ pub fn Play.file_in_hand(self) -> Text {
   @shown_drive().blocks[from].first_survivor() else panic("a survivor is left to move")
 }
 
+// Once the player is out, the rivals take the next write alone.
+pub fn Play.play_on(edit self) { @game.play_on() }
+
 pub fn Play.start_erase(edit self) { (@step, @refusal) = (:choosing_erase, none) }
 
 pub fn Play.cancel(edit self) { (@step, @refusal) = (:placing, none) }
