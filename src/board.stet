@@ -4,10 +4,9 @@ import extra/tui { Run, Style }
 import ./drive { BlockId, Drive, Page, Refusal, block_ids, max_wear, pages_per_block }
 import ./game { Game }
 import ./history { History, window }
-import ./look { alarm, heat_style, muted, name_width, run, strong, timeline }
+import ./look { alarm, digit_keys, heat_style, muted, name_width, run, strong, timeline }
 import ./play { Play }
 
-const block_keys = ['1', '2', '3', '4', '5', '6']
 const block_width = 13
 const history_rows = 8
 
@@ -41,13 +40,11 @@ pub fn show(edit play: Play) {
   } else if not play.game.is_over() and ui.every("play on", rival_pace) {
     play.play_on()
   }
-
-  if ui.is_pressed(:char('q')) { ui.quit() }
 }
 
 fn handle_keys(edit play: Play) {
   for id in block_ids {
-    if ui.is_pressed(:char(block_keys[id])) { play.choose(id) }
+    if ui.is_pressed(:char(digit_keys[id])) { play.choose(id) }
   }
 
   if ui.is_pressed(:char('e')) { play.start_erase() }
@@ -135,7 +132,7 @@ fn show_ending(game: Game) {
 
   ui.label("Your drive died after {game.drive.writes} writes: {cause}.")
   if not game.is_over() {
-    return ui.label("The writes go on without you…", style: muted)
+    return ui.label("The writes go on without you.", style: muted)
   }
 
   is_win = game.outlasted().size == game.opponents.size
@@ -206,9 +203,12 @@ fn show_score(name: Str, drive: Drive, history: History) {
 }
 
 fn keys_text(play: Play) -> Str {
-  if play.game.drive.is_dead() { return "q quit" }
+  if play.game.drive.is_dead() {
+    return "a try the same writes again   n next puzzle   q menu"
+  }
+
   match play.step {
-    :placing | :warned(_) => "1-6 write there   e erase a block   q quit"
+    :placing | :warned(_) => "1-6 write there   e erase a block   q menu"
     :choosing_erase => "1-6 erase that block   Esc cancel"
     :moving(_, _) => "1-6 move it there   Esc cancel the whole erase"
   }

@@ -6,6 +6,8 @@ pub const strong = Style { bold: true }
 pub const muted = Style { dim: true }
 pub const alarm = Style { color: :red, bold: true }
 
+pub const digit_keys = ['1', '2', '3', '4', '5', '6']
+
 // No file's name is longer than this.
 pub const name_width = 8
 

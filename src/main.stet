@@ -6,22 +6,26 @@ import io
 import screen_io { ScreenIo }
 import terminal
 import extra/term_ui as ui
-import ./board
-import ./game { Game }
-import ./play { Play }
+import ./app { App }
+import ./view
+import ./workload { Puzzle, last_puzzle }
 
 // A puzzle about placing writes in a tiny drive that can only be erased by the block.
-data Options is cli.Cli {}
+data Options {
+  puzzle: Puzzle?,  // the puzzle to start with, from 1 to 99999 (default: a random one)
+}
+
+Options is cli.Cli { puzzle as "--puzzle N" }
 
 // How long the program has to finish after a signal such as SIGTERM.
 const time_to_stop = 5s
 
 // Takes over the terminal, runs the view until it ends, and then puts the terminal back.
-fn run_on_screen(edit app: Play) -> ui.Ending {
+fn run_on_screen(edit app: App) -> ui.Ending {
   (ending, received) = terminal.full_screen(time_to_stop, screen => with ScreenIo = screen.io() {
     options = ui.Options { uses_mouse: false, uses_alt: false }
     ui.run(edit app, options, (edit draft, edit provider) => with ui.View = edit provider {
-      board.show(edit draft)
+      view.show(edit draft)
     })
   })
 
@@ -31,8 +35,8 @@ fn run_on_screen(edit app: Play) -> ui.Ending {
 }
 
 fn main() -> u8 {
-  _ = cli.read<Options>("erase-by-the-block") catch e { return cli.report(e) }
-  var app = Play.new(Game.new(:weather, 1))
+  options = cli.read<Options>("erase-by-the-block") catch e { return cli.report(e) }
+  var app = App { puzzle: options.puzzle else (1 + Random.below(last_puzzle)) }
   ending = run_on_screen(edit app) catch e {
     return io.report(1, "erase-by-the-block: can't use the terminal: {e}")
   }

@@ -14,9 +14,21 @@ test "q quits, and the terminal is put back" {
   // If the q were lost, the program would rightly keep running.
   run_as_written()
   Stdin.after(1s, "1")
-  Stdin.after(2s, "q")
+  Stdin.after(2s, "qq")
   expect main() == 0 and Terminal.mode is :normal
   expect Stdout.out.contains("Write")
+}
+
+test "--puzzle chooses the puzzle" {
+  run_as_written()
+  Env.arguments = ["--puzzle", "99999"]
+  Stdin.after(1s, "q")
+  expect main() == 0 and Stdout.out.contains("99999:")
+}
+
+test "a puzzle number that's out of range is refused" {
+  Env.arguments = ["--puzzle", each("0", "100000", "x")]
+  expect main() == 2
 }
 
 test "Ctrl-C isn't a success" {

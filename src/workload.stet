@@ -3,8 +3,10 @@ import random
 import ./history { History, window }
 import ./level { Job, Level, Schedule }
 
+pub const last_puzzle = 99_999
+
 // The same level and puzzle number always give the same writes.
-pub type Puzzle = Int where 1 <= it <= 99_999
+pub type Puzzle = Int where 1 <= it <= last_puzzle
 
 // The files that are written only once all fall due within this many writes of the start.
 const settling_time = 24

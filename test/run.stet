@@ -25,14 +25,15 @@ fn main() {
     input_permit: exec.any_input(),
   }
 
-  // To pass arguments, write "{program} ARG" in place of `program`.
   :started(child) = exec.start(program, options) else panic("it didn't start")
   terminal = Exec.stream(child, :input) else panic("it has no terminal")
   var screen = tui.Pane.new(80, 24, 0)
+  wait_for(terminal, edit screen, "Choose a machine")
+  terminal.add("1".bytes)
   wait_for(terminal, edit screen, "Write 1")
   terminal.add("1".bytes)
   wait_for(terminal, edit screen, "Write 2")
-  terminal.add("q".bytes)
+  terminal.add("qyq".bytes)
 
   // Read to the end, since it can't end while the terminal's buffer is full.
   while tasks.limit_waits(10s, () => terminal.next()) is not none {}

@@ -1,0 +1,68 @@
+// A Session runs the view with no terminal.
+import random
+import ./workload
+
+// Starts puzzle 1 of the first level, and fills the drive without erasing.
+const lose_quickly = "1" + "1111222233334444555566666"
+
+fn App.screen(edit self, edit session: ui.Session) -> Text {
+  session.render((edit provider) => with ui.View = edit provider { show(edit self) }).text()
+}
+
+// Returns the text on the screen after these keys are typed.
+fn screen_after(keys: Str, size: (Int, Int) = (80, 24)) -> Text {
+  var app = App { puzzle: 1 }, session = ui.Session.new(size)
+  session.send_keys(keys, uses_alt: false)
+  app.screen(edit session)
+}
+
+test "the menu starts the chosen level and puzzle" {
+  expect screen_after("").contains("4  Observatory")
+  expect screen_after("nn2").contains("Laptop, puzzle 3")
+  expect screen_after("nn2").contains("You     0 written")
+}
+
+test "the last puzzle is followed by the first" {
+  var app = App { puzzle: 99_999 }
+  app.next_puzzle()
+  expect app.puzzle == 1
+}
+
+test "leaving asks first, but only if there's a game to lose" {
+  expect screen_after("11q").contains("Leave this game?")
+  expect screen_after("11q2e" + each("n", "\x1b")) == screen_after("11")
+  expect screen_after("11qy") == screen_after("")
+  expect screen_after("1q") == screen_after("")
+  expect screen_after("{lose_quickly}q") == screen_after("")
+}
+
+test "after a game, but not during one, a replays it and n starts the next" {
+  expect screen_after("{lose_quickly}a") == screen_after("1")
+  expect screen_after("{lose_quickly}n") == screen_after("n1")
+  expect screen_after("11an") == screen_after("11")
+}
+
+test "a terminal that's too small pauses the game" {
+  var app = App { puzzle: 1 }, session = ui.Session.new((80, 24))
+  session.send_keys("11")
+  _ = app.screen(edit session)
+  session.resize(each((77, 24), (80, 23)))
+  expect app.screen(edit session).contains("The game needs 78 columns and 24 rows.")
+
+  session.send_keys("2")
+  _ = app.screen(edit session)
+  session.resize((80, 24))
+  expect app.screen(edit session) == screen_after("11")
+}
+
+test "any keys are safe, and nothing is cut off" (puzzle: workload.Puzzle, seed: u32) {
+  var app = App { puzzle }, session = ui.Session.new((78, 24)), rng = random.new(seed)
+  keys = "123456123456123456eee\x1banq"
+  for _ in 0..150 {
+    at = rng.below(keys.size)
+    if app.play is none and keys[at] == 'q' { continue }
+    session.send_keys(keys[at..at + 1], uses_alt: false)
+    session.advance(100ms)
+    expect not app.screen(edit session).contains("…")
+  }
+}
