@@ -4,7 +4,7 @@ import ./level { Level }
 import ./play { Play }
 import ./workload { Puzzle, last_puzzle }
 
-pub type Dialog = leaving
+pub type Dialog = help | leaving
 
 pub data App {
   puzzle: Puzzle,

@@ -208,7 +208,7 @@ fn keys_text(play: Play) -> Str {
   }
 
   match play.step {
-    :placing | :warned(_) => "1-6 write there   e erase a block   q menu"
+    :placing | :warned(_) => "1-6 write there   e erase a block   ? help   q menu"
     :choosing_erase => "1-6 erase that block   Esc cancel"
     :moving(_, _) => "1-6 move it there   Esc cancel the whole erase"
   }

@@ -46,7 +46,7 @@ test "the board shows the drive, the incoming write, the history and the scores"
       You    10 written  0 moved  ░■░░♥3  ░■■■♥3  ■■··♥3  ····♥3  ····♥3  ····♥3
       Greedy 10 written  0 moved  ░░■░♥3  ■░■■♥3  ■■··♥3  ····♥3  ····♥3  ····♥3
       Sorter 10 written  0 moved  ░░░■♥3  ■■■·♥3  ░■■·♥3  ····♥3  ····♥3  ····♥3
-      1-6 write there   e erase a block   q menu
+      1-6 write there   e erase a block   ? help   q menu
       """.lines()
 }
 

@@ -1,7 +1,9 @@
 // The menu and the dialogs, and which screen is shown.
 import extra/term_ui as ui
+import extra/tui
 import ./app { App }
 import ./board
+import ./help
 import ./level { Level }
 import ./look { digit_keys, heat_style, muted, run, strong }
 import ./rival { Rival }
@@ -25,7 +27,9 @@ pub fn show(edit app: App) {
 
     margin = ((columns - screen_width) / 2, (rows - screen_height) / 2)
     ui.column(height: :fill, padding: margin, children: () => {
+      if app.dialog is some(:help) { return show_help(edit app) }
       if app.play is none { show_menu(edit app) } else { show_game(edit app) }
+      if ui.is_pressed(:char('?')) { app.dialog = :help }
     })
 
     if app.dialog is some(:leaving) { show_leaving(edit app) }
@@ -63,7 +67,7 @@ fn show_menu(edit app: App) {
   })
 
   ui.spacer()
-  ui.label("1-{Level.all.size} play   n next puzzle   q quit", style: muted)
+  ui.label("1-{Level.all.size} play   n next puzzle   ? how to play   q quit", style: muted)
   if ui.is_pressed(:char('n')) { app.next_puzzle() }
   if ui.is_pressed(:char('q')) { ui.quit() }
 }
@@ -82,6 +86,13 @@ fn show_game(edit app: App) {
   }
 
   if ui.is_pressed(:char('q')) { app.ask_to_leave() }
+}
+
+fn show_help(edit app: App) {
+  ui.column(height: :fill, gap: 1, children: () => help.show())
+  for key in [tui.Key.escape, :enter, :char('?'), :char('q')] {
+    if ui.is_pressed(key) { app.dialog = none }
+  }
 }
 
 fn show_leaving(edit app: App) {

@@ -42,6 +42,13 @@ test "after a game, but not during one, a replays it and n starts the next" {
   expect screen_after("11an") == screen_after("11")
 }
 
+test "the help fits the screen, and goes back to where it was opened" {
+  keys = each("", "11", "11e1")
+  expect screen_after("{keys}?").contains("When a block wears out, move them into it.")
+  expect screen_after("{keys}?").contains("Esc back")
+  expect screen_after("{keys}?2" + each("\x1b", "\r", "?", "q")) == screen_after(keys)
+}
+
 test "a terminal that's too small pauses the game" {
   var app = App { puzzle: 1 }, session = ui.Session.new((80, 24))
   session.send_keys("11")
@@ -57,7 +64,7 @@ test "a terminal that's too small pauses the game" {
 
 test "any keys are safe, and nothing is cut off" (puzzle: workload.Puzzle, seed: u32) {
   var app = App { puzzle }, session = ui.Session.new((78, 24)), rng = random.new(seed)
-  keys = "123456123456123456eee\x1banq"
+  keys = "123456123456123456eee\x1b\x1banq?"
   for _ in 0..150 {
     at = rng.below(keys.size)
     if app.play is none and keys[at] == 'q' { continue }

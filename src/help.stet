@@ -1,0 +1,41 @@
+// The page that explains the game.
+import extra/term_ui as ui
+import extra/tui { Style }
+import ./drive { max_wear }
+import ./look { heat_style, muted, run, strong }
+
+pub fn show() {
+  ui.label("HOW TO PLAY", style: strong)
+  ui.text(
+    "Each write is one page of one file, and you choose its block. The file's old copy goes "
+      + "stale, and stays in the way until you erase its whole block."
+  )
+
+  ui.text(
+    "To erase a block, you first move its live pages to free pages elsewhere, so keep some "
+      + "free. Each erase costs the block one of its {max_wear} hearts. With none left it's "
+      + "worn: you can fill it once more, but never erase it. Your drive dies when it has no free "
+      + "page and can't get one. Take more writes than both rivals to win."
+  )
+
+  ui.column(() => {
+    legend("wind.log  2", heat_style(:hot), "Hot: rewritten often, next in about 2 writes.")
+    legend("book.tex  9", heat_style(:warm), "Warm: rewritten now and then. 0 means by this write.")
+    legend("cat.jpg   -", heat_style(:cold), "Cold: no rhythm seen, though its name may be a hint.")
+    legend("░░░░░░░░░░░", muted, "Stale: an old copy, which costs nothing to erase.")
+  })
+
+  ui.column(() => {
+    ui.label("Tips", style: strong)
+    ui.label("Every page that you move is a write that you won't get to take.")
+    ui.label("Give files with similar numbers the same block, so that it all dies at once.")
+    ui.label("Cold files waste a block's hearts. When a block wears out, move them into it.")
+  })
+
+  ui.spacer()
+  ui.label("Esc back", style: muted)
+}
+
+fn legend(page: Str, style: Style, meaning: Str) {
+  ui.styled_text([run("  "), run(page, style), run("   {meaning}")], wraps: false)
+}
