@@ -48,7 +48,7 @@ pub fn Game.place(edit self, block: BlockId) {
 
 // Gives the next write to the rivals alone, to see how long they last once the player is out.
 pub fn Game.play_on(edit self) {
-  require @drive.is_dead()
+  proved require @drive.is_dead()
 
   claim @opponents == after_turns(old @opponents, old @history)
 

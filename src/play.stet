@@ -37,7 +37,9 @@ pub fn Play.file_in_hand(self) -> Text {
 }
 
 // Once the player is out, the rivals take the next write alone.
-pub fn Play.play_on(edit self) { @game.play_on() }
+pub fn Play.play_on(edit self) {
+  if @game.drive.is_dead() { @game.play_on() }
+}
 
 pub fn Play.start_erase(edit self) { (@step, @refusal) = (:choosing_erase, none) }
 
