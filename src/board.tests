@@ -15,7 +15,7 @@ fn screen_after(keys: Str, puzzle: Puzzle = 1, seconds: Size = 0) -> Text {
 }
 
 // Ten writes, which leave only gps.db alive in block 1.
-const opening = "1211212233"
+const opening = "2112122133"
 
 // Fills the drive in order, up to its last free page.
 const nearly_full = "11112222333344445555666"
@@ -25,27 +25,27 @@ test "the board shows the drive, the incoming write, the history and the scores"
     == """
       ERASE BY THE BLOCK                                   Weather station, puzzle 1
       ╭ 1 ♥♥♥ ────╮╭ 2 ♥♥♥ ────╮╭ 3 ♥♥♥ ────╮╭ 4 ♥♥♥ ────╮╭ 5 ♥♥♥ ────╮╭ 6 ♥♥♥ ────╮
-      │░░░░░░░░░░░││░░░░░░░░░░░││temp.log  1││           ││           ││           │
-      │gps.db    -││rain.log  0││wind.log  2││           ││           ││           │
+      │gps.db    -││░░░░░░░░░░░││temp.log  1││           ││           ││           │
+      │░░░░░░░░░░░││rain.log  0││wind.log  2││           ││           ││           │
       │░░░░░░░░░░░││cert.pem  -││           ││           ││           ││           │
       │░░░░░░░░░░░││98.zip    -││           ││           ││           ││           │
       ╰───────────╯╰───────────╯╰───────────╯╰───────────╯╰───────────╯╰───────────╯
-      Write 11  rain.log ■····■···■····■······■·····■  hot, about every 5 writes
+      Write 11  rain.log ··■·■···■···■···■···■······■  hot, about every 4 writes
       Write it to which block?
 
       The last 28 writes, with the newest at the right
-      wind.log ·■·■··■·■·■·■··■■·■···■···■·    98.zip   ························■···
-      temp.log ··■·■··■···■·■···■··■····■··    99.zip   ····························
-      rain.log ■····■···■····■······■·····■    ui.ttf   ····························
+      wind.log ■··■··■··■■··■·■···■····■·■·    98.zip   ·······················■····
+      temp.log ·■···■·■···■··■··■···■···■··    99.zip   ····························
+      rain.log ··■·■···■···■···■···■······■    ui.ttf   ····························
       boot.img ····························    mast.cfg ····························
-      site.map ····························    gps.db   ···················■········
+      site.map ····························    gps.db   ··················■·········
       logo.png ····························
       help.txt ····························
-      cert.pem ·······················■····
+      cert.pem ······················■·····
 
-      You    10 written  0 moved  ░■░░♥3  ░■■■♥3  ■■··♥3  ····♥3  ····♥3  ····♥3
-      Greedy 10 written  0 moved  ░░■░♥3  ■░■■♥3  ■■··♥3  ····♥3  ····♥3  ····♥3
-      Sorter 10 written  0 moved  ░░░■♥3  ■■■·♥3  ░■■·♥3  ····♥3  ····♥3  ····♥3
+      You    10 written  0 moved  ■░░░♥3  ░■■■♥3  ■■··♥3  ····♥3  ····♥3  ····♥3
+      Greedy 10 written  0 moved  ░■░■♥3  ░■■░♥3  ■■··♥3  ····♥3  ····♥3  ····♥3
+      Sorter 10 written  0 moved  ░░■░♥3  ■■■·♥3  ░■■·♥3  ····♥3  ····♥3  ····♥3
       1-6 write there   e erase a block   ? help   q menu
       """.lines()
 }
@@ -65,7 +65,7 @@ test "erasing asks where each survivor goes, and then costs a heart" {
   expect screen_after("{opening}e24").contains("│temp.log  1││rain.log  0│")
 
   erased = screen_after("{opening}e2455")
-  expect erased.contains("│░░░░░░░░░░░││           ││temp.log  1││rain.log  0││cert.pem  -│")
+  expect erased.contains("│gps.db    -││           ││temp.log  1││rain.log  0││cert.pem  -│")
   expect erased.contains("2 ♥♥ ") and erased.contains("Write 11") and erased.contains(" 3 moved")
 }
 
@@ -96,21 +96,22 @@ test "once the player is out, keys do nothing, and the rivals play on" {
 }
 
 test "a whole game can be won" {
-  keys = "1211213233234e111114e3e1334433551111e4455444666e556555e44444e66666"
-    + "e55555e66e4e244442e52e35555226663333e22222e33333e22222e666e1661111"
+  keys = "112211332233444e1111145555e333336666e44444e55555e44e34443333e55555"
+    + "e66666e3e233332e5e155552221111e22222e66666e11111e22222e666e4664444"
   ending = screen_after(keys, puzzle: 4)
-  expect ending.contains("Your drive died after 81 writes: every block is full and worn out.")
-  expect ending.contains("You win! You outlasted both rivals, by 5 writes.")
+  expect ending.contains("Your drive died after 84 writes: every block is full and worn out.")
+  expect ending.contains("You win! You outlasted both rivals, by 8 writes.")
 }
 
 test "a tie isn't a win" {
-  keys = "1111233332424442e2555656662222e11111e33e444434e6666633e44e24442e12"
-    + "22e311333113e66666e3e533335555e66e2662222e55555e16111e515e45554444"
-  expect screen_after(keys, puzzle: 7).contains("You outlasted Greedy. You tied with Sorter")
+  keys = "11211223323e11341114e3e13344335e31115153333e44e545455546666e55"
+    + "55e454444e66666e4e244442222e66666e22222e66666e2222e32333e535555"
+  expect screen_after(keys, puzzle: 32).contains("You outlasted Greedy. You tied with Sorter")
 }
 
 test "outlasting one rival isn't a win" {
-  keys = "112113223332e111114e15554e2511114462e332663622e6336666e44444e66"
-    + "e2622e366223333e2e522225555e44444e33333e555e4455444e555e6556666"
-  expect screen_after(keys, seconds: 1).contains("You outlasted Greedy. Sorter wins, 1 write ahead")
+  keys = "111212332334244e111114e1566e2555111162e62226666e33333e44444e33"
+    + "3e6336666e44444e6e56666555e4454e2422224e55555e22222e5555e353333"
+  expect screen_after(keys, puzzle: 14, seconds: 1)
+    .contains("You outlasted Greedy. Sorter wins, 1 write ahead")
 }

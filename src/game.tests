@@ -46,6 +46,6 @@ test "the rivals play on after the player's drive dies" {
   expect game.drive.is_dead() and not game.is_over()
 
   while not game.is_over() { game.play_on() }
-  expect game.opponents.map(opponent => opponent.drive.writes) == [57, 76]
+  expect game.opponents.map(opponent => opponent.drive.writes) == [64, 76]
   expect game.drive.writes == 24 and game.outlasted().is_empty()
 }

@@ -7,7 +7,7 @@ pub table Level | title: Str        | summary: Str {
   observatory   | "Observatory"     | "The busy files change between day and night."
 }
 
-// When a job runs. A period is the usual number of writes from one run to the next.
+// When a job runs. A period is the usual number of ticks from one run to the next.
 pub type Schedule = once | always(period: Int) | by_day(period: Int) | by_night(period: Int)
 
 // Each time that a job runs, it writes all of its files in order.
@@ -25,12 +25,12 @@ fn routine_jobs(level: Level) -> List<Job> {
       job(:always(5), "rain.log"),
     ]
     :laptop => [
-      job(:always(4), "swap.sys"),
+      job(:always(6), "swap.sys"),
       job(:always(8), "mail.db mail.idx"),
       job(:always(12), "book.tex book.pdf book.bak"),
     ]
     :build => [
-      job(:always(4), "ci.log"),
+      job(:always(5), "ci.log"),
       job(:always(6), "queue.db"),
       job(:always(9), "main.c main.o"),
       job(:always(12), "test.out"),
@@ -38,9 +38,9 @@ fn routine_jobs(level: Level) -> List<Job> {
     ]
     :observatory => [
       job(:always(6), "dome.log"),
-      job(:by_day(4), "sun.raw"),
+      job(:by_day(5), "sun.raw"),
       job(:by_day(7), "tour.db"),
-      job(:by_night(4), "star.raw"),
+      job(:by_night(5), "star.raw"),
       job(:by_night(7), "moon.raw"),
     ]
   }

@@ -12,7 +12,7 @@ import ./workload { Puzzle, last_puzzle }
 
 // A puzzle about placing writes in a tiny drive that can only be erased by the block.
 data Options {
-  puzzle: Puzzle?,  // the puzzle to start with, from 1 to 99999 (default: a random one)
+  puzzle: Puzzle?,  // start with this puzzle, and not a random one
 }
 
 Options is cli.Cli { puzzle as "--puzzle N" }

@@ -8,7 +8,7 @@ pub const last_puzzle = 99_999
 // The same level and puzzle number always give the same writes.
 pub type Puzzle = Int where 1 <= it <= last_puzzle
 
-// The files that are written only once all fall due within this many writes of the start.
+// The files that are written only once all fall due within this many ticks of the start.
 const settling_time = 24
 
 // A day lasts this many writes, and so does a night.
@@ -18,8 +18,8 @@ const shift_length = 36
 type Timer { job: Job, due: Int? }
 
 // A job that's off its shift waits, however late that makes it.
-fn Timer.next_run(self, now: Int) -> Int? {
-  if is_on_shift(@job.schedule, now) { @due } else { none }
+fn Timer.next_run(self, writes: Int) -> Int? {
+  if is_on_shift(@job.schedule, writes) { @due } else { none }
 }
 
 pub type Workload {
@@ -27,6 +27,9 @@ pub type Workload {
   timers: List<Timer>,
   // The files that the running job has yet to write.
   pending: List<Text> = [],
+  // The number of writes so far, which decides whether it's day or night.
+  writes: Int = 0,
+  // The jobs' own time, in ticks. It jumps ahead when nothing is due.
   now: Int = 0,
 }
 
@@ -34,7 +37,7 @@ pub type Workload {
 pub fn start(level: Level, puzzle: Puzzle) -> (Workload, History) {
   var workload = Workload { rng: random.stream(puzzle, Int(level)), timers: [] }
   for job in level.jobs() {
-    due: Int? = if period(job.schedule) is some(writes) { workload.rng.below(writes) } else { none }
+    due: Int? = if period(job.schedule) is some(ticks) { workload.rng.below(ticks) } else { none }
     workload.timers.push(Timer { job, due })
   }
 
@@ -51,19 +54,19 @@ pub fn start(level: Level, puzzle: Puzzle) -> (Workload, History) {
 // Returns the name of the next file to be written.
 pub fn Workload.next(edit self) -> Text {
   if @pending.is_empty() { @run_next_job() }
-  @now += 1
+  @writes += 1
   @pending.remove(0)
 }
 
-// Time is counted in writes, so the job that's due first runs at once, even if that's early.
 fn Workload.run_next_job(edit self) {
-  first = @timers.find_min_by(timer => timer.next_run(@now) else Int.max_value())
+  first = @timers.find_min_by(timer => timer.next_run(@writes) else Int.max_value())
     else panic("every level has jobs")
 
   edit timer = @timers[first]
+  @now = max(@now, timer.due else panic("every level has a job that always runs"))
   @pending = timer.job.files
-  timer.due = if period(timer.job.schedule) is some(writes) {
-    @now + @rng.between(writes - writes / 4, writes + writes / 4)
+  timer.due = if period(timer.job.schedule) is some(ticks) {
+    @now + @rng.between(ticks - ticks / 4, ticks + ticks / 4)
   } else {
     none
   }
@@ -72,12 +75,12 @@ fn Workload.run_next_job(edit self) {
 fn period(schedule: Schedule) -> Int? {
   match schedule {
     :once => none
-    :always(writes) | :by_day(writes) | :by_night(writes) => writes
+    :always(ticks) | :by_day(ticks) | :by_night(ticks) => ticks
   }
 }
 
-fn is_on_shift(schedule: Schedule, now: Int) -> Bool {
-  is_day = now / shift_length % 2 == 0
+fn is_on_shift(schedule: Schedule, writes: Int) -> Bool {
+  is_day = writes / shift_length % 2 == 0
   match schedule {
     :once | :always(_) => true
     :by_day(_) => is_day

@@ -32,3 +32,10 @@ test "the sun is recorded by day, and the stars by night" (puzzle: Puzzle) {
     if file == "star.raw" { expect is_night }
   }
 }
+
+test "no file is written three times running" (level: Level, puzzle: Puzzle) {
+  writes = first_writes(level, puzzle, 100)
+  for at in 2..100 {
+    expect writes[at] != writes[at - 1] or writes[at] != writes[at - 2]
+  }
+}
