@@ -14,3 +14,19 @@
 4. The automatic players see no more of the future than I do.
 5. All three of us get the same writes, on the same drive, under the same rules.
 6. A move that's refused changes nothing, and my game ends only when I have no move left.
+
+## Other rules
+- A drive has 6 blocks of 4 pages, and each block can be erased 3 times.
+- A file's old copy stays alive until the new one is written, so an erase has to move it too.
+- Any block that has a written page may be erased, even if none of its pages is stale.
+- An erase doesn't use up a turn, and happens all at once, when its last survivor has a place.
+- A write that would leave no room for any later erase has to be chosen twice in a row.
+- The score is the number of incoming writes taken. Moved pages don't count, and a tie isn't a win.
+- When the player's drive dies, the rivals play on with the same writes until theirs do.
+- The history is the last 28 writes, including the incoming one. A game starts with an empty drive
+  and a full history.
+- A file is hot if the history shows it rewritten every 6 writes or sooner, and warm if it's
+  slower. It's cold if it appears less than twice, or has missed two beats.
+- Sorter moves a block of cold files into its first worn-out block only, so that it can be beaten.
+- A finished write or erase can't be undone, and nothing is saved between runs.
+- In a terminal that's too small, the game waits, and only Ctrl-C works.
