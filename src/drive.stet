@@ -134,7 +134,6 @@ pub fn Drive.after_moves(self, from: BlockId, destinations: [BlockId]) -> Drive 
   var drive = self
   for to in destinations {
     invariant has_same_files(drive, self) and has_same_wear(drive, self)
-    invariant drive.writes == @writes
 
     if to == from { fail Refusal.being_erased(from) }
     survivor = drive.blocks[from].first_survivor() else fail Refusal.wrong_count

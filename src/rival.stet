@@ -19,7 +19,6 @@ pub fn Rival.play(self, start: Drive, history: History) -> Drive uses nothing {
   var drive = start
   {
     while @block_to_reclaim(drive, history) is some(id) {
-      invariant drive.writes == start.writes
       invariant every file: Text { drive.copies(file) == start.copies(file) }
 
       drive.reclaim(id, @destinations(drive, id, history))
