@@ -1,11 +1,11 @@
 // The screen of a game in progress, and its keys.
 import extra/term_ui as ui
 import extra/tui { Run, Style }
-import ./drive { BlockId, Drive, Page, Refusal, block_ids, max_wear, pages_per_block }
 import ./game { Game }
-import ./history { History, window }
 import ./look { alarm, digit_keys, heat_style, muted, name_width, run, strong, timeline }
 import ./play { Play }
+import ./rules/drive { BlockId, Drive, Page, Refusal, block_ids, max_wear, pages_per_block }
+import ./rules/history { History, window }
 
 const block_width = 13
 const history_rows = 8

@@ -1,8 +1,8 @@
 // One game: the player and the rivals each have a drive, and all of them get the same writes.
-import ./drive { BlockId, Drive }
-import ./history { History }
 import ./level { Level }
-import ./rival { Rival }
+import ./rules/drive { BlockId, Drive }
+import ./rules/history { History }
+import ./rules/rival { Rival }
 import ./workload { Puzzle, Workload }
 
 pub data Opponent { rival: Rival, drive: Drive }
@@ -36,7 +36,7 @@ pub fn Game.new(level: Level, puzzle: Puzzle) -> Game {
 // Writes the incoming file to a block of the player's drive, and lets the rivals take their turns.
 pub fn Game.place(edit self, block: BlockId) {
   // The rivals' moves follow from what the player was shown. The workload has no say in them.
-  claim if succeeds { @opponents == after_turns(old @opponents, old @history) }
+  claim if succeeds { have_taken_turns(@opponents, old @opponents, old @history) }
   claim if succeeds { @drive.copies((old @history).incoming()) == 1 }
   claim if fails { identical(self, old self) }
 
@@ -50,11 +50,19 @@ pub fn Game.place(edit self, block: BlockId) {
 pub fn Game.play_on(edit self) {
   proved require @drive.is_dead()
 
-  claim @opponents == after_turns(old @opponents, old @history)
+  claim have_taken_turns(@opponents, old @opponents, old @history)
 
   @opponents = after_turns(@opponents, @history)
   @rounds += 1
   @history.record(@workload.next())
+}
+
+// Each rival has made the move that it makes from its own drive and this history alone.
+spec fn have_taken_turns(now: [Opponent], earlier: [Opponent], history: History) -> Bool {
+  now.size == earlier.size and every at, opponent in earlier {
+    now[at].rival == opponent.rival
+      and now[at].drive == opponent.rival.play(opponent.drive, history)
+  }
 }
 
 fn after_turns(opponents: [Opponent], history: History) -> List<Opponent> uses nothing {

@@ -49,3 +49,27 @@ test "the rivals play on after the player's drive dies" {
   expect game.opponents.map(opponent => opponent.drive.writes) == [64, 76]
   expect game.drive.writes == 24 and game.outlasted().is_empty()
 }
+
+data Scores { greedy: Int, sorter: Int, careful: Int }
+
+fn scores(level: Level, puzzle: Puzzle) -> Scores {
+  var (writes, history) = workload.start(level, puzzle)
+  var greedy = Drive.new(), sorter = Drive.new(), careful = Drive.new()
+  while not (greedy.is_dead() and sorter.is_dead() and careful.is_dead()) {
+    history.record(writes.next())
+    greedy = Rival.greedy.play(greedy, history)
+    sorter = Rival.sorter.play(sorter, history)
+    careful = rival.play_carefully(careful, history)
+  }
+
+  Scores { greedy: greedy.writes, sorter: sorter.writes, careful: careful.writes }
+}
+
+test "on every level, sorting pays, and careful play can beat both rivals" {
+  level = each(Level.all)
+  games = List.filled_by(30, index => scores(level, index + 1))
+  expect games.count(game => game.sorter > game.greedy) >= 24
+
+  wins = games.count(game => game.careful > max(game.greedy, game.sorter))
+  expect wins >= if level is :observatory { 6 } else { 20 }
+}

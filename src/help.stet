@@ -1,8 +1,8 @@
 // The page that explains the game.
 import extra/term_ui as ui
 import extra/tui { Style }
-import ./drive { max_wear }
 import ./look { heat_style, muted, run, strong }
+import ./rules/drive { max_wear }
 
 pub fn show() {
   ui.label("HOW TO PLAY", style: strong)

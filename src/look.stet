@@ -1,6 +1,6 @@
 // The styles and small pictures that the screens share.
 import extra/tui { Run, Style }
-import ./history { Heat, History }
+import ./rules/history { Heat, History }
 
 pub const strong = Style { bold: true }
 pub const muted = Style { dim: true }

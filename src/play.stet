@@ -1,7 +1,7 @@
 // A game in progress, and what each choice of a block does to it. It knows nothing about the
 // screen.
-import ./drive { BlockId, Drive, Refusal }
 import ./game { Game }
+import ./rules/drive { BlockId, Drive, Refusal }
 
 // What the next choice of a block means.
 pub type Step =

@@ -6,7 +6,7 @@ import ./board
 import ./help
 import ./level { Level }
 import ./look { digit_keys, heat_style, muted, run, strong }
-import ./rival { Rival }
+import ./rules/rival { Rival }
 
 const screen_width = 78
 const screen_height = 24

@@ -1,7 +1,7 @@
 // The source of the writes. It's the only thing that knows the future.
 import random
-import ./history { History, window }
 import ./level { Job, Level, Schedule }
+import ./rules/history { History, window }
 
 pub const last_puzzle = 99_999
 

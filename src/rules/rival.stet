@@ -1,4 +1,7 @@
-// The automatic players. They decide from their own drive and the history, and nothing else.
+// The automatic players. They decide from their own drive and the history, and nothing else:
+// package.stet keeps this folder from importing the levels or the workload.
+pub module
+
 import ./drive { Block, BlockId, Drive, block_ids, max_wear, pages_per_block }
 import ./history { Heat, History }
 

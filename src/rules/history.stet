@@ -1,9 +1,17 @@
 // The recent writes. It's all that any player is told about the workload.
+pub module
 
 pub const window = 28
 
 // The names of the last files written, oldest first. The last of them is the incoming write.
 pub type History { pub readonly files: List<Text> } where 1 <= files.size <= window
+
+// A history holds the names that the player is shown, and has no room for a hint to the rivals.
+pub proof fn history_is_only_its_files(a: History, b: History) {
+  require a.files == b.files
+
+  claim identical(a, b)
+}
 
 // A guess from a file's history, counted in writes.
 pub data Forecast {

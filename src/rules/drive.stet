@@ -1,4 +1,5 @@
 // The drive and its rules. A file takes one page, and is known by its name.
+pub module
 
 pub const block_count = 6
 pub const pages_per_block = 4

@@ -1,6 +1,3 @@
-import ./level { Level }
-import ./workload { Puzzle }
-
 // Plays one turn for each letter, which is the name of the incoming file.
 fn drive_after(rival: Rival, past: Str, letters: Str) -> Drive {
   var history = History.new("."), drive = Drive.new()
@@ -36,35 +33,11 @@ test "a rival finds a legal move for any writes" (rival: Rival, letters: List<u8
 
 // Plays as Sorter does, but parks cold files in every block that wears out. It's what the help
 // tells a person to do.
-fn play_carefully(take drive: Drive, history: History) -> Drive {
+pub fn play_carefully(take drive: Drive, history: History) -> Drive {
   while Rival.sorter.block_to_reclaim(drive, history) is some(id) {
     drive.reclaim(id, Rival.sorter.destinations(drive, id, history))
     park_cold_files(edit drive, id, history)
   }
 
   Rival.sorter.play(drive, history)
-}
-
-data Scores { greedy: Int, sorter: Int, careful: Int }
-
-fn scores(level: Level, puzzle: Puzzle) -> Scores {
-  var (writes, history) = workload.start(level, puzzle)
-  var greedy = Drive.new(), sorter = Drive.new(), careful = Drive.new()
-  while not (greedy.is_dead() and sorter.is_dead() and careful.is_dead()) {
-    history.record(writes.next())
-    greedy = Rival.greedy.play(greedy, history)
-    sorter = Rival.sorter.play(sorter, history)
-    careful = play_carefully(careful, history)
-  }
-
-  Scores { greedy: greedy.writes, sorter: sorter.writes, careful: careful.writes }
-}
-
-test "on every level, sorting pays, and careful play can beat both rivals" {
-  level = each(Level.all)
-  games = List.filled_by(30, index => scores(level, index + 1))
-  expect games.count(game => game.sorter > game.greedy) >= 24
-
-  wins = games.count(game => game.careful > max(game.greedy, game.sorter))
-  expect wins >= if level is :observatory { 6 } else { 20 }
 }
