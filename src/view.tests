@@ -73,3 +73,44 @@ test "any keys are safe, and nothing is cut off" (puzzle: workload.Puzzle, seed:
     expect not app.screen(edit session).contains("…")
   }
 }
+
+// Works out the recent writes from the rows under the board, as a player would. A write that no
+// row marks comes out as an empty name.
+fn history_on(screen: Str) -> List<Text> {
+  lines = screen.lines()
+  heading = lines.find_where(line => line.starts_with("The last 28 writes")) else panic("{screen}")
+  scores = lines.find_where(line => line.starts_with("You  ")) else panic("{screen}")
+  var files = List.filled(28, Text(""))
+  for line in lines[heading + 1..scores] {
+    for row in line.words().list().chunks(2) {
+      for at, mark in row[1].char_list() {
+        if mark == '■' { files[at].add(row[0]) }
+      }
+    }
+  }
+
+  files
+}
+
+test "the player is shown every write that the rivals are given" {
+  puzzle = each(1, 2, 99_999)
+  var app = App { puzzle }, session = ui.Session.new((78, 24)), rng = random.new(puzzle)
+  app.start(each(Level.all))
+  keys = "123456123456123456ee\x1b"
+  var seen = Set<Text>()
+  loop {
+    screen = app.screen(edit session)
+    play = app.play else panic("a game is under way")
+    expect history_on(screen) == play.game.history.files
+    seen.extend(play.game.history.files)
+    if play.game.is_over() {
+      // No file's row went untried.
+      expect seen == Set.of(play.game.level.files())
+      return
+    }
+
+    at = rng.below(keys.size)
+    session.send_keys(keys[at..at + 1], uses_alt: false)
+    session.advance(100ms)
+  }
+}
