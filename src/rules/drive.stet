@@ -1,6 +1,8 @@
 // The drive and its rules. A file takes one page, and is known by its name.
 pub module
 
+part proofs/drive
+
 pub const block_count = 6
 pub const pages_per_block = 4
 
@@ -35,6 +37,8 @@ pub spec fn Block.copies(self, file: Str) -> Int {
 
 fn Block.mark_stale(edit self, file: Str) {
   claim @pages.size == old @pages.size and @wear == old @wear
+  claim @pages.count(page => page.is_live)
+    == (old @pages).count(page => page.is_live) - old @copies(file)
   claim every other: Text {
     @copies(other) == if other == file { 0 } else { old @copies(other) }
   }
@@ -62,6 +66,36 @@ spec fn has_same_files(a: Drive, b: Drive) -> Bool {
 
 spec fn has_same_wear(a: Drive, b: Drive) -> Bool {
   every id in 0..block_count { a.blocks[id].wear == b.blocks[id].wear }
+}
+
+// The moves that the rules allow. These share no helper with the code, so that a slip in one can't
+// change both.
+
+pub spec fn Drive.room(self, id: BlockId) -> Int { pages_per_block - @blocks[id].pages.size }
+
+pub spec fn Drive.total_room(self) -> Int {
+  @blocks.sum(block => pages_per_block - block.pages.size)
+}
+
+pub spec fn Drive.survivors(self, id: BlockId) -> Int {
+  @blocks[id].pages.count(page => page.is_live)
+}
+
+pub spec fn Drive.can_erase(self, id: BlockId) -> Bool {
+  @blocks[id].wear < max_wear
+    and @blocks[id].pages.size > 0
+    and @survivors(id) <= @total_room() - @room(id)
+}
+
+// The first survivors of a block can go to these other blocks, one to each.
+pub spec fn Drive.can_move(self, from: BlockId, destinations: [BlockId]) -> Bool {
+  destinations.size <= @survivors(from)
+    and destinations.count_of(from) == 0
+    and every to: BlockId { destinations.count_of(to) <= @room(to) }
+}
+
+pub spec fn Drive.has_move(self) -> Bool {
+  any id: BlockId { @room(id) > 0 or @can_erase(id) }
 }
 
 pub type Refusal =
@@ -111,6 +145,12 @@ fn Drive.store(edit self, file: Str, to: BlockId) {
   claim if succeeds { @copies(file) == 1 }
   claim every other: Text { other == file or @copies(other) == old @copies(other) }
   claim has_same_wear(self, old self) and @writes == old @writes
+  claim if succeeds {
+    every id: BlockId {
+      @room(id) == old @room(id) - Int(id == to)
+        and @survivors(id) == old @survivors(id) - old @blocks[id].copies(file) + Int(id == to)
+    }
+  }
 
   if @blocks[to].free_pages() == 0 { fail Refusal.full(to) }
   for edit block in @blocks { block.mark_stale(file) }
@@ -119,6 +159,8 @@ fn Drive.store(edit self, file: Str, to: BlockId) {
 
 // Says why a block can't be reclaimed, or returns none if it can.
 pub fn Drive.reclaim_refusal(self, id: BlockId) -> Refusal? {
+  claim (result is none) == @can_erase(id)
+
   block = @blocks[id]
   if block.is_worn_out() { return :worn_out(id) }
   if block.pages.is_empty() { return :empty(id) }
@@ -131,13 +173,33 @@ pub fn Drive.reclaim_refusal(self, id: BlockId) -> Refusal? {
 pub fn Drive.after_moves(self, from: BlockId, destinations: [BlockId]) -> Drive {
   claim if succeeds { has_same_files(result, self) and has_same_wear(result, self) }
   claim if succeeds { result.writes == @writes }
+  claim succeeds == @can_move(from, destinations)
+  claim if succeeds {
+    result.survivors(from) == @survivors(from) - destinations.size
+  }
+
+  claim if succeeds {
+    every id: BlockId { result.room(id) == @room(id) - destinations.count_of(id) }
+  }
 
   var drive = self
-  for to in destinations {
+  for at, to in destinations {
     invariant has_same_files(drive, self) and has_same_wear(drive, self)
+    invariant drive.survivors(from) == @survivors(from) - at
+    invariant destinations[..at].count_of(from) == 0
+    invariant every id: BlockId {
+      drive.room(id) == @room(id) - destinations[..at].count_of(id)
+    }
 
+    prove destinations[..at + 1] == destinations[..at] + [to]
+    prove destinations.count_of(to) >= destinations[..at].count_of(to) + 1
     if to == from { fail Refusal.being_erased(from) }
     survivor = drive.blocks[from].first_survivor() else fail Refusal.wrong_count
+    prove drive.blocks[from].copies(survivor) >= 1
+    prove drive.blocks[from].copies(survivor) == 1 and drive.copies(survivor) == 1 by {
+      six_blocks(drive, block => block.copies(survivor))
+    }
+
     drive.store(survivor, to)
     drive.moves += 1
   }
@@ -147,6 +209,10 @@ pub fn Drive.after_moves(self, from: BlockId, destinations: [BlockId]) -> Drive 
 
 // Moves each survivor of a block to its destination, and then erases the block.
 pub fn Drive.reclaim(edit self, id: BlockId, destinations: [BlockId]) {
+  claim succeeds
+    == (old @can_erase(id)
+      and old @can_move(id, destinations)
+      and destinations.size == old @survivors(id))
   claim has_same_files(self, old self) and @writes == old @writes
   claim if (old self).is_dead() { fails }
   claim if fails { self == old self }
@@ -165,8 +231,27 @@ pub fn Drive.reclaim(edit self, id: BlockId, destinations: [BlockId]) {
   self = drive
 }
 
+// An erase that's allowed can be finished, wherever its first survivors were sent.
+pub proof fn next_survivor_has_a_place(drive: Drive, from: BlockId, destinations: [BlockId]) {
+  require drive.can_erase(from), drive.can_move(from, destinations)
+  require destinations.size < drive.survivors(from)
+
+  claim any to: BlockId { drive.can_move(from, destinations + [to]) }
+
+  six_blocks(drive, block => pages_per_block - block.pages.size)
+  six_destinations(destinations)
+  prove any to: BlockId { to != from and destinations.count_of(to) < drive.room(to) }
+  prove every to: BlockId {
+    if to != from and destinations.count_of(to) < drive.room(to) {
+      drive.can_move(from, destinations + [to])
+    }
+  }
+}
+
 // A dead drive has no free page, and no way to get one.
 pub fn Drive.is_dead(self) -> Bool {
+  claim result == not @has_move()
+
   @free_pages() == 0 and @blocks.all(block => block.is_worn_out() or block.live_pages() > 0)
 }
 
