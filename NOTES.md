@@ -20,7 +20,9 @@
 - A file's old copy stays alive until the new one is written, so an erase has to move it too.
 - Any block that has a written page may be erased, even if none of its pages is stale.
 - An erase doesn't use up a turn, and happens all at once, when its last survivor has a place.
-- A write that would leave no room for any later erase has to be chosen twice in a row.
+- A write has to be chosen twice in a row exactly when a block that has a stale page can be erased
+  now, and no block could ever be erased after the write. So there's no warning if the only erases
+  that it rules out are of blocks with nothing stale, which would win no page back.
 - The score is the number of incoming writes taken. Moved pages don't count, and a tie isn't a win.
 - When the player's drive dies, the rivals play on with the same writes until theirs do.
 - The history is the last 28 writes, including the incoming one. A game starts with an empty drive

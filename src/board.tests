@@ -14,6 +14,13 @@ fn screen_after(keys: Str, puzzle: Puzzle = 1, seconds: Size = 0) -> Text {
   session.render((edit provider) => with ui.View = edit provider { show(edit play) }).text()
 }
 
+// The numbers of the blocks that the game would start to erase, after these keys.
+fn erasable_after(keys: Str, puzzle: Puzzle) -> List<Int> {
+  [1, 2, 3, 4, 5, 6].filter(block => {
+    screen_after("{keys}e{block}", puzzle).contains("It's still alive in block {block}.")
+  })
+}
+
 // Ten writes, which leave only gps.db alive in block 1.
 const opening = "2112122133"
 
@@ -79,11 +86,20 @@ test "a refused erase or move says why, and asks again" {
   expect screen_after("1e112") == screen_after("1e12")
 }
 
-test "a write that would end all erasing has to be chosen twice in a row" {
+test "a write that gives up the last chance to win back a page has to be chosen twice in a row" {
   expect screen_after("{nearly_full}6").contains("That leaves no room to erase, ever.")
   expect screen_after("{nearly_full}6").contains("23 written")
   expect screen_after("{nearly_full}616") == screen_after("{nearly_full}6")
   expect screen_after("{nearly_full}66").contains("You    24 written")
+}
+
+test "there's no warning if the only erases that a write rules out would win nothing back" {
+  keys = "11212221344433e23555e3456266e526333e63555e35666e563333e6555e3e133335111e51666e161111"
+    + "e6555e15111166"
+  expect erasable_after(keys, puzzle: 2) == [2, 4]
+  expect erasable_after("{keys}6", puzzle: 2).is_empty()
+  expect screen_after(keys, puzzle: 2).contains("You    68 written")
+  expect screen_after("{keys}6", puzzle: 2).contains("You    69 written")
 }
 
 test "once the player is out, keys do nothing, and the rivals play on" {

@@ -98,6 +98,19 @@ pub spec fn Drive.has_move(self) -> Bool {
   any id: BlockId { @room(id) > 0 or @can_erase(id) }
 }
 
+// Some block that has a stale page can be erased.
+pub spec fn Drive.can_win_back(self) -> Bool {
+  any id: BlockId { @can_erase(id) and @survivors(id) < @blocks[id].pages.size }
+}
+
+// No block that has life left has room for its survivors. From here on, `reclaim` claims to refuse
+// every erase, and `write` claims not to change that.
+pub spec fn Drive.is_past_erasing(self) -> Bool {
+  every id: BlockId {
+    @blocks[id].wear == max_wear or @survivors(id) > @total_room() - @room(id)
+  }
+}
+
 pub type Refusal =
   | full(BlockId)
   | worn_out(BlockId)
@@ -130,9 +143,17 @@ pub fn Drive.write(edit self, file: Str, to: BlockId) {
   claim every other: Text { other == file or @copies(other) == old @copies(other) }
   claim has_same_wear(self, old self)
   claim if (old self).is_dead() { fails }
+  claim if old @is_past_erasing() { @is_past_erasing() }
 
   @store(file, to)
   @writes += 1
+}
+
+// Returns the drive as it would be after a write.
+pub fn Drive.after_write(self, file: Str, to: BlockId) -> Drive {
+  var drive = self
+  drive.write(file, to)
+  drive
 }
 
 fn Drive.store(edit self, file: Str, to: BlockId) {
@@ -214,7 +235,7 @@ pub fn Drive.reclaim(edit self, id: BlockId, destinations: [BlockId]) {
       and old @can_move(id, destinations)
       and destinations.size == old @survivors(id))
   claim has_same_files(self, old self) and @writes == old @writes
-  claim if (old self).is_dead() { fails }
+  claim if (old self).is_dead() or old @is_past_erasing() { fails }
   claim if fails { self == old self }
   claim if succeeds {
     @blocks[id].pages.is_empty() and @blocks[id].wear == old @blocks[id].wear + 1
@@ -257,13 +278,25 @@ pub fn Drive.is_dead(self) -> Bool {
 
 // The blocks that can be reclaimed now, and have a stale page to win back.
 pub fn Drive.worth_reclaiming(self) -> List<BlockId> {
+  claim every id: BlockId {
+    result.has(id) == (@can_erase(id) and @survivors(id) < @blocks[id].pages.size)
+  }
+
+  claim result.is_empty() == not @can_win_back()
+
   block_ids.filter(id => @reclaim_refusal(id) is none and @blocks[id].stale_pages() > 0)
 }
 
 // Returns true if a write would give up the last chance to win back a page. That's for good, since
 // each later write takes a free page and makes at most one survivor stale.
 pub fn Drive.is_dead_end(self, file: Str, to: BlockId) -> Bool {
-  var drive = self
-  drive.write(file, to)
-  drive.worth_reclaiming().is_empty() and not @worth_reclaiming().is_empty()
+  claim succeeds == (@room(to) > 0)
+  claim if succeeds {
+    result == (@can_win_back() and @after_write(file, to).is_past_erasing())
+  }
+
+  // The chance to win back a page is never lost to any other write.
+  claim if succeeds and not result and @can_win_back() { @after_write(file, to).can_win_back() }
+
+  @after_write(file, to).worth_reclaiming().is_empty() and not @worth_reclaiming().is_empty()
 }
