@@ -28,7 +28,8 @@
 - The history is the last 28 writes, including the incoming one. A game starts with an empty drive
   and a full history.
 - A file is hot if the history shows it rewritten every 6 writes or sooner, and warm if it's
-  slower. It's cold if it appears less than twice, or has missed two beats.
+  slower. That beat is the average of its gaps, to the nearest write, with a half rounded up. It's
+  cold if it appears less than twice, or has missed two beats.
 - Sorter moves a block of cold files into its first worn-out block only, so that it can be beaten.
 - A finished write or erase can't be undone, and nothing is saved between runs.
 - In a terminal that's too small, the game waits, and only Ctrl-C works.

@@ -22,6 +22,18 @@ test "a file is cold unless it shows a rhythm" {
   expect history.heat("c") == :cold and history.heat("unseen") == :cold
 }
 
+test "a file is hot up to a gap of 6 writes, and warm from 7" {
+  for gap in 1..=27 {
+    heat = history_of("a" + ".".repeat(gap - 1) + "a").heat("a")
+    expect heat == if gap <= 6 { Heat.hot } else { :warm }
+  }
+}
+
+test "uneven gaps are averaged to the nearest write, and a half rounds up" {
+  expect history_of("a.....a.....a......a").heat("a") == :hot  // 6, 6 and 7
+  expect history_of("a.....a......a").heat("a") == :warm       // 6 and 7
+}
+
 test "old writes are forgotten" {
   expect history_of("a" + ".".repeat(26) + "a").forecast("a")?.gap == 27
   expect history_of("a" + ".".repeat(27) + "a").forecast("a") is none
