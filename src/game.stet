@@ -1,9 +1,9 @@
 // One game: the player and the rivals each have a drive, and all of them get the same writes.
 import ./level { Level }
 import ./rules/drive { BlockId, Drive }
-import ./rules/history { History }
+import ./rules/history { History, window }
 import ./rules/rival { Rival }
-import ./workload { Puzzle, Workload }
+import ./workload { Puzzle, Workload, replay }
 
 pub data Opponent { rival: Rival, drive: Drive }
 
@@ -17,13 +17,42 @@ pub type Game {
   pub readonly drive: Drive,
   pub readonly opponents: List<Opponent>,
 }
+  // The incoming writes are the puzzle's, in order and with none dropped. The history ends with the
+  // one that's waiting, so it has nothing of the future.
+  claim replay(@level, @puzzle, @rounds + 1) is some(run)
+    and identical(@workload, run.rest)
+    and @history.files == (run.opening + run.writes).last_items(window)
+
   // Nobody who's still playing has skipped a write, or taken an extra one.
   claim @drive.is_dead() or @drive.writes == @rounds
   claim every opponent in @opponents {
     opponent.drive.is_dead() or opponent.drive.writes == @rounds
   }
 
+  claim has_its_files(@drive, @level, @puzzle)
+  claim every opponent in @opponents { has_its_files(opponent.drive, @level, @puzzle) }
+
+  // The rivals' drives change only by a turn in each round, whatever the player does.
+  claim every method {
+    @level == old @level
+      and @puzzle == old @puzzle
+      and if @rounds == old @rounds {
+        @opponents == old @opponents
+      } else {
+        @rounds == old @rounds + 1 and have_taken_turns(@opponents, old @opponents, old @history)
+      }
+  }
+
+// The drive has exactly one current copy of each file among the puzzle's writes that it has taken,
+// and none of any other file.
+spec fn has_its_files(drive: Drive, level: Level, puzzle: Puzzle) -> Bool {
+  replay(level, puzzle, drive.writes) is some(run)
+    and every file: Text { drive.copies(file) == Int(run.writes.has(file)) }
+}
+
 pub fn Game.new(level: Level, puzzle: Puzzle) -> Game {
+  claim result.level == level and result.puzzle == puzzle and result.rounds == 0
+  claim every block in result.drive.blocks { block.pages.is_empty() and block.wear == 0 }
   claim every opponent in result.opponents { opponent.drive == result.drive }
 
   var (writes, history) = workload.start(level, puzzle)

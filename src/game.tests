@@ -1,3 +1,5 @@
+import ./rules/drive { block_ids, pages_per_block }
+
 // Writes to the first block that has room, and never erases.
 fn Game.place_anywhere(edit self) {
   @place(@drive.blocks.find_where(block => block.free_pages() > 0) else panic("a page is free"))
@@ -72,4 +74,47 @@ test "on every level, sorting pays, and careful play can beat both rivals" {
 
   wins = games.count(game => game.careful > max(game.greedy, game.sorter))
   expect wins >= if level is :observatory { 6 } else { 20 }
+}
+
+// Plays the whole game. After some rounds, the player only erases when there's no other move.
+// Returns the finished game, and the writes that came in.
+fn game_given_up_after(level: Level, puzzle: Puzzle, rounds: Int) -> (Game, List<Text>) {
+  var game = Game.new(level, puzzle), writes = List<Text>()
+  while not game.is_over() {
+    writes.push(game.history.incoming())
+    if game.drive.is_dead() {
+      game.play_on()
+      continue
+    }
+
+    if game.rounds < rounds or game.drive.free_pages() == 0 { game.reclaim_anything() }
+    game.place_anywhere()
+  }
+
+  (game, writes)
+}
+
+// Erases the block that wins back most, if the drive is getting full.
+fn Game.reclaim_anything(edit self) {
+  if @drive.free_pages() > pages_per_block { return }
+  from = @drive.worth_reclaiming().max_by(id => @drive.blocks[id].stale_pages()) else return
+  free = block_ids
+    .filter(id => id != from)
+    .flat_map(id => List.filled(@drive.blocks[id].free_pages(), id))
+
+  @reclaim(from, free[..@drive.blocks[from].live_pages()])
+}
+
+test "the writes and the rivals' scores don't depend on when the player goes out" {
+  (level, puzzle) = (each(Level.all), each(1, 2, 99_999))
+  alone = scores(level, puzzle)
+  var player_scores = Set<Int>()
+  for rounds in [0, 30, 100] {
+    (game, writes) = game_given_up_after(level, puzzle, rounds)
+    expect writes == workload.first_writes(level, puzzle, writes.size)
+    expect game.opponents.map(opponent => opponent.drive.writes) == [alone.greedy, alone.sorter]
+    player_scores.add(game.drive.writes)
+  }
+
+  expect player_scores.size > 1
 }

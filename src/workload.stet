@@ -35,6 +35,8 @@ pub type Workload {
 
 // Returns a workload that has been running for a while, so that even the first write has a history.
 pub fn start(level: Level, puzzle: Puzzle) -> (Workload, History) {
+  claim result.1.files.size == window
+
   var workload = Workload { rng: random.stream(puzzle, Int(level)), timers: [] }
   for job in level.jobs() {
     due: Int? = if period(job.schedule) is some(ticks) { workload.rng.below(ticks) } else { none }
@@ -86,4 +88,38 @@ fn is_on_shift(schedule: Schedule, writes: Int) -> Bool {
     :by_day(_) => is_day
     :by_night(_) => not is_day
   }
+}
+
+// A puzzle as it would run with nobody playing, which is what a game's claims compare it with.
+pub spec data Replay {
+  // The history from before the first write.
+  opening: List<Text>,
+  // The puzzle's first writes, in order.
+  writes: List<Text>,
+  // The workload that's left after them.
+  rest: Workload,
+}
+
+// Runs a puzzle for `count` writes. It's none only if the workload would panic.
+pub spec fn replay(level: Level, puzzle: Puzzle, count: Int) -> Replay? {
+  claim if result is some(run) {
+    run.opening.size == window and run.writes.size == max(count, 0)
+  }
+
+  if count <= 0 {
+    (rest, history) = try replay_start(level, puzzle)
+    return Replay { opening: history.files, writes: [], rest }
+  }
+
+  earlier = try replay(level, puzzle, count - 1)
+  (file, rest) = try replay_next(earlier.rest)
+  Replay { ..earlier, writes: earlier.writes + [file], rest }
+}
+
+// A recursive spec can only call code whose result is optional, and that edits no argument.
+fn replay_start(level: Level, puzzle: Puzzle) -> (Workload, History)? { start(level, puzzle) }
+
+fn replay_next(take workload: Workload) -> (Text, Workload)? {
+  file = workload.next()
+  (file, workload)
 }

@@ -1,4 +1,4 @@
-fn first_writes(level: Level, puzzle: Puzzle, count: Size) -> List<Text> {
+pub fn first_writes(level: Level, puzzle: Puzzle, count: Size) -> List<Text> {
   var workload = start(level, puzzle).0
   List.filled_by(count, _ => workload.next())
 }

@@ -15,7 +15,9 @@ pub table Rival | title: Str | habit: Str {
 pub fn Rival.play(self, start: Drive, history: History) -> Drive uses nothing {
   claim if start.is_dead() { result == start } else { result.writes == start.writes + 1 }
   claim start.is_dead() or result.copies(history.incoming()) == 1
-  claim every file: Text { result.copies(file) >= start.copies(file) }
+  claim every file: Text {
+    file == history.incoming() or result.copies(file) == start.copies(file)
+  }
 
   if start.is_dead() { return start }
 
