@@ -57,8 +57,14 @@ pub type Drive {
 } where blocks.size == block_count
   claim every file: Text { @copies(file) <= 1 }
 
+  // No page comes back for free: past the pages that it came with, each block's worth that a drive
+  // has written has cost a unit of wear.
+  claim @writes + @moves + @total_room() <= pages_per_block * (block_count + @total_wear())
+
 // The number of current copies of a file.
 pub spec fn Drive.copies(self, file: Str) -> Int { @blocks.sum(block => block.copies(file)) }
+
+pub spec fn Drive.total_wear(self) -> Int { @blocks.sum(block => block.wear) }
 
 spec fn has_same_files(a: Drive, b: Drive) -> Bool {
   every file: Text { a.copies(file) == b.copies(file) }
@@ -141,11 +147,20 @@ pub fn Drive.write(edit self, file: Str, to: BlockId) {
 
   claim if succeeds { @copies(file) == 1 and @writes == old @writes + 1 }
   claim every other: Text { other == file or @copies(other) == old @copies(other) }
-  claim has_same_wear(self, old self)
+  claim has_same_wear(self, old self) and @total_wear() == old @total_wear()
+  claim if succeeds {
+    @total_room() == old @total_room() - 1 and @moves == old @moves
+  }
+
   claim if (old self).is_dead() { fails }
   claim if old @is_past_erasing() { @is_past_erasing() }
 
   @store(file, to)
+  prove @total_room() == old @total_room() - 1
+  prove every id: BlockId {
+    @survivors(id) + @room(id) >= old @survivors(id) + old @room(id) - 1
+  }
+
   @writes += 1
 }
 
@@ -193,7 +208,10 @@ pub fn Drive.reclaim_refusal(self, id: BlockId) -> Refusal? {
 // `from` have moved, each to its destination.
 pub fn Drive.after_moves(self, from: BlockId, destinations: [BlockId]) -> Drive {
   claim if succeeds { has_same_files(result, self) and has_same_wear(result, self) }
-  claim if succeeds { result.writes == @writes }
+  claim if succeeds {
+    result.writes == @writes and result.moves == @moves + destinations.size
+  }
+
   claim succeeds == @can_move(from, destinations)
   claim if succeeds {
     result.survivors(from) == @survivors(from) - destinations.size
@@ -241,6 +259,10 @@ pub fn Drive.reclaim(edit self, id: BlockId, destinations: [BlockId]) {
     @blocks[id].pages.is_empty() and @blocks[id].wear == old @blocks[id].wear + 1
   }
 
+  claim if succeeds {
+    @total_wear() == old @total_wear() + 1 and @moves == old @moves + old @survivors(id)
+  }
+
   claim every other in 0..block_count {
     other == id or @blocks[other].wear == old @blocks[other].wear
   }
@@ -248,7 +270,10 @@ pub fn Drive.reclaim(edit self, id: BlockId, destinations: [BlockId]) {
   if @reclaim_refusal(id) is some(refusal) { fail refusal }
   var drive = @after_moves(id, destinations)
   if drive.blocks[id].live_pages() > 0 { fail Refusal.wrong_count }
+  spec moved = drive
+  prove every file: Text { moved.blocks[id].copies(file) == 0 }
   drive.blocks[id] = Block { wear: drive.blocks[id].wear + 1 }
+  prove every file: Text { drive.copies(file) == moved.copies(file) }
   self = drive
 }
 

@@ -19,12 +19,19 @@ pub fn Rival.play(self, start: Drive, history: History) -> Drive uses nothing {
     file == history.incoming() or result.copies(file) == start.copies(file)
   }
 
+  // Its wear is one unit for each erase that it makes, and it moves pages only to make those.
+  claim result.total_wear() == start.total_wear() + Drive.reclaim.calls.size
+  claim every id: BlockId { result.blocks[id].wear >= start.blocks[id].wear }
+  claim result.moves <= start.moves + pages_per_block * (result.total_wear() - start.total_wear())
+
   if start.is_dead() { return start }
 
   var drive = start
   {
     while @block_to_reclaim(drive, history) is some(id) {
       invariant every file: Text { drive.copies(file) == start.copies(file) }
+      invariant drive.total_wear() == start.total_wear() + Drive.reclaim.calls.size
+      invariant drive.moves <= start.moves + pages_per_block * Drive.reclaim.calls.size
 
       drive.reclaim(id, @destinations(drive, id, history))
       if self is :sorter and drive.blocks.count(block => block.is_worn_out()) == 1 {
