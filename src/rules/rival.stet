@@ -2,7 +2,10 @@
 // package.stet keeps this folder from importing the levels or the workload.
 pub module
 
-import ./drive { Block, BlockId, Drive, block_ids, max_wear, pages_per_block }
+import ./drive {
+  Block, BlockId, Drive, block_count, block_ids, max_wear, next_survivor_has_a_place,
+  pages_per_block,
+}
 import ./history { Heat, History }
 
 pub table Rival | title: Str | habit: Str {
@@ -24,6 +27,10 @@ pub fn Rival.play(self, start: Drive, history: History) -> Drive uses nothing {
   claim every id: BlockId { result.blocks[id].wear >= start.blocks[id].wear }
   claim result.moves <= start.moves + pages_per_block * (result.total_wear() - start.total_wear())
 
+  // It always finds a legal move.
+  claim never panics
+  claim terminates
+
   if start.is_dead() { return start }
 
   var drive = start
@@ -32,6 +39,7 @@ pub fn Rival.play(self, start: Drive, history: History) -> Drive uses nothing {
       invariant every file: Text { drive.copies(file) == start.copies(file) }
       invariant drive.total_wear() == start.total_wear() + Drive.reclaim.calls.size
       invariant drive.moves <= start.moves + pages_per_block * Drive.reclaim.calls.size
+      decreases block_count * max_wear - drive.total_wear()
 
       drive.reclaim(id, @destinations(drive, id, history))
       if self is :sorter and drive.blocks.count(block => block.is_worn_out()) == 1 {
@@ -49,6 +57,11 @@ pub fn Rival.play(self, start: Drive, history: History) -> Drive uses nothing {
 
 // Both rivals put off moving pages for as long as they safely can, since more may go stale.
 fn Rival.block_to_reclaim(self, drive: Drive, history: History) -> BlockId? {
+  proved require not drive.is_dead()
+
+  claim never panics
+  claim succeeds and if result is some(id) { drive.can_erase(id) } else { drive.total_room() > 0 }
+
   best = try drive.worth_reclaiming()
     .min_by(id => (-drive.blocks[id].stale_pages(), drive.blocks[id].wear))
 
@@ -60,6 +73,11 @@ fn Rival.block_to_reclaim(self, drive: Drive, history: History) -> BlockId? {
 // If a block has just worn out, moves a whole block of cold files into it. That frees a block with
 // life left. Sorter does it only for its first worn-out block, so that it can be beaten.
 fn park_cold_files(edit drive: Drive, erased: BlockId, history: History) {
+  proved require drive.blocks[erased].pages.is_empty()
+
+  claim never panics
+  claim succeeds and drive.total_room() > 0
+
   if not drive.blocks[erased].is_worn_out() { return }
   from = block_ids
       .filter(id => is_all_cold(drive.blocks[id], history) and drive.blocks[id].wear < max_wear - 1)
@@ -74,8 +92,21 @@ fn is_all_cold(block: Block, history: History) -> Bool {
 }
 
 fn Rival.destinations(self, drive: Drive, from: BlockId, history: History) -> List<BlockId> {
+  proved require drive.can_erase(from)
+
+  claim never panics
+  claim terminates
+  claim succeeds and drive.can_move(from, result) and result.size == drive.survivors(from)
+
   var destinations = List<BlockId>()
   loop {
+    invariant drive.can_move(from, destinations)
+    decreases drive.survivors(from) - destinations.size
+
+    proof if destinations.size < drive.survivors(from) {
+      next_survivor_has_a_place(drive, from, destinations)
+    }
+
     moved = drive.after_moves(from, destinations)
     survivor = moved.blocks[from].first_survivor() else return destinations
     destinations.push(@block_for(survivor, moved, history, leaving: from))
@@ -89,6 +120,11 @@ fn Rival.block_for(
   history: History,
   leaving: BlockId? = none,
 ) -> BlockId {
+  proved require any id: BlockId { leaving != id and drive.room(id) > 0 }
+
+  claim never panics
+  claim leaving != result and drive.room(result) > 0
+
   open = block_ids.filter(id => leaving != id and drive.blocks[id].free_pages() > 0)
   open.min_by(id => @dislike(file, drive.blocks[id], history)) else panic("a page is free")
 }
