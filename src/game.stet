@@ -1,6 +1,6 @@
 // One game: the player and the rivals each have a drive, and all of them get the same writes.
 import ./level { Level }
-import ./rules/drive { BlockId, Drive }
+import ./rules/drive { BlockId, Drive, has_same_wear, is_erased }
 import ./rules/history { History, window }
 import ./rules/rival { Rival }
 import ./workload { Puzzle, Workload, replay }
@@ -67,6 +67,13 @@ pub fn Game.place(edit self, block: BlockId) {
   // The rivals' moves follow from what the player was shown. The workload has no say in them.
   claim if succeeds { have_taken_turns(@opponents, old @opponents, old @history) }
   claim if succeeds { @drive.copies((old @history).incoming()) == 1 }
+  claim succeeds == (old @drive.room(block) > 0)
+  claim if succeeds {
+    @drive == (old @drive).after_write((old @history).incoming(), block)
+      and @rounds == old @rounds + 1
+  }
+
+  claim has_same_wear(@drive, old @drive)
   claim if fails { identical(self, old self) }
 
   @drive.write(@history.incoming(), block)
@@ -80,6 +87,7 @@ pub fn Game.play_on(edit self) {
   proved require @drive.is_dead()
 
   claim have_taken_turns(@opponents, old @opponents, old @history)
+  claim @drive == old @drive and @rounds == old @rounds + 1
 
   @opponents = after_turns(@opponents, @history)
   @rounds += 1
@@ -104,6 +112,12 @@ fn after_turns(opponents: [Opponent], history: History) -> List<Opponent> uses n
 // Reclaiming doesn't end the player's turn, so the same write is still waiting afterward.
 pub fn Game.reclaim(edit self, block: BlockId, destinations: [BlockId]) {
   claim identical(self, Game { ..old self, drive: @drive })
+  claim succeeds == (old @drive).can_reclaim(block, destinations)
+  claim if succeeds {
+    is_erased(@drive, old @drive, block, destinations)
+  } else {
+    @drive == old @drive
+  }
 
   @drive.reclaim(block, destinations)
 }

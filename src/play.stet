@@ -1,7 +1,9 @@
 // A game in progress, and what each choice of a block does to it. It knows nothing about the
 // screen.
 import ./game { Game }
-import ./rules/drive { BlockId, Drive, Refusal }
+import ./rules/drive {
+  BlockId, Drive, Refusal, has_same_files, has_same_wear, is_erased, next_survivor_has_a_place,
+}
 
 // What the next choice of a block means.
 pub type Step =
@@ -18,11 +20,87 @@ pub type Play {
   // Why the last choice was refused, if it was.
   pub readonly refusal: Refusal? = none,
 }
+  // An unfinished erase is an allowed one, with a survivor still to place.
+  claim if @step is :moving(from, destinations) {
+    @game.drive.can_erase(from)
+      and @game.drive.can_move(from, destinations)
+      and destinations.size < @game.drive.survivors(from)
+  }
+
+  // No other key writes, erases or wears anything.
+  claim every pub method except [choose] { @game.drive == old @game.drive }
+
+// The rules allow this block as the next choice.
+spec fn Play.allows(self, block: BlockId) -> Bool {
+  match @step {
+    :placing | :warned(_) => @game.drive.room(block) > 0
+    :choosing_erase => @game.drive.can_erase(block)
+    :moving(from, destinations) => @game.drive.can_move(from, destinations + [block])
+  }
+}
+
+// What an allowed choice of a block does, at each step.
+spec fn has_chosen(now: Play, earlier: Play, block: BlockId) -> Bool fails Refusal {
+  match earlier.step {
+    :placing | :warned(_) => has_written_or_warned(now, earlier, block)
+    :choosing_erase => has_moved_or_erased(now, earlier, block, [])
+    :moving(from, destinations) => has_moved_or_erased(now, earlier, from, destinations + [block])
+  }
+}
+
+// A write that gives up the last chance to win back a page has to be chosen twice in a row. Any
+// other is made at once.
+spec fn has_written_or_warned(now: Play, earlier: Play, block: BlockId) -> Bool fails Refusal {
+  written = earlier.game.drive.after_write(earlier.game.history.incoming(), block)
+  if earlier.game.drive.can_win_back()
+      and written.is_past_erasing()
+      and earlier.step != :warned(block) {
+    now.step == :warned(block) and identical(now.game, earlier.game)
+  } else {
+    now.step is :placing
+      and now.game.drive == written
+      and now.game.rounds == earlier.game.rounds + 1
+  }
+}
+
+// An erase happens all at once, when its last survivor has a place, and doesn't use up a turn.
+spec fn has_moved_or_erased(now: Play, earlier: Play, from: BlockId, chosen: [BlockId]) -> Bool {
+  if chosen.size < earlier.game.drive.survivors(from) {
+    now.step is :moving(block, destinations)
+      and block == from
+      and destinations == chosen
+      and identical(now.game, earlier.game)
+  } else {
+    now.step is :placing
+      and is_erased(now.game.drive, earlier.game.drive, from, chosen)
+      and now.game.rounds == earlier.game.rounds
+  }
+}
+
+// A player who isn't out always has a block to choose, if need be after e or Esc. Nobody goes out
+// partway through an erase.
+pub proof fn player_is_never_stuck(play: Play) {
+  claim play.game.drive.is_dead() == every block: BlockId {
+    not Play { game: play.game, step: :placing }.allows(block)
+      and not Play { game: play.game, step: :choosing_erase }.allows(block)
+  }
+
+  claim if play.step is :moving(_, _) {
+    not play.game.drive.is_dead() and any block: BlockId { play.allows(block) }
+  }
+
+  if play.step is :moving(from, destinations) {
+    next_survivor_has_a_place(play.game.drive, from, destinations)
+  }
+}
 
 pub fn Play.new(take game: Game) -> Play { Play { game } }
 
 // The player's drive, with the moves of any unfinished reclaim.
 pub fn Play.shown_drive(self) -> Drive {
+  claim never panics
+  claim has_same_files(result, @game.drive) and has_same_wear(result, @game.drive)
+
   :moving(from, destinations) = @step else return @game.drive
   @game.drive.after_moves(from, destinations) catch _ {
     panic("each move was tried as it was chosen")
@@ -32,51 +110,83 @@ pub fn Play.shown_drive(self) -> Drive {
 // The file that's waiting for a block: the next survivor during a reclaim, or else the incoming
 // one.
 pub fn Play.file_in_hand(self) -> Text {
+  claim never panics
+
   :moving(from, _) = @step else return @game.history.incoming()
   @shown_drive().blocks[from].first_survivor() else panic("a survivor is left to move")
 }
 
 // Once the player is out, the rivals take the next write alone.
 pub fn Play.play_on(edit self) {
+  claim if old @game.drive.is_dead() {
+    @game.rounds == old @game.rounds + 1
+  } else {
+    identical(self, old self)
+  }
+
   if @game.drive.is_dead() { @game.play_on() }
 }
 
-pub fn Play.start_erase(edit self) { (@step, @refusal) = (:choosing_erase, none) }
+pub fn Play.start_erase(edit self) {
+  claim identical(@game, old @game) and @step is :choosing_erase
 
-pub fn Play.cancel(edit self) { (@step, @refusal) = (:placing, none) }
+  (@step, @refusal) = (:choosing_erase, none)
+}
+
+pub fn Play.cancel(edit self) {
+  claim identical(@game, old @game) and @step is :placing
+
+  (@step, @refusal) = (:placing, none)
+}
 
 pub fn Play.choose(edit self, block: BlockId) {
+  claim (@refusal is none) == (old self).allows(block)
+  claim if @refusal is none { has_chosen(self, old self, block) }
+
+  // A refused choice changes nothing, but it does come between a warning and its answer.
+  claim if @refusal is not none {
+    identical(@game, old @game)
+      and if old @step is :warned(_) { @step is :placing } else { @step == old @step }
+  }
+
+  // Whatever the step, no file is lost, and a block gains wear only by being emptied.
+  claim every file: Text { @game.drive.copies(file) >= old @game.drive.copies(file) }
+  claim every id: BlockId {
+    @game.drive.blocks[id].wear
+      == old @game.drive.blocks[id].wear + Int(@game.drive.room(id) > old @game.drive.room(id))
+  }
+
   @refusal = none
-  @step = @apply(block) catch refusal {
+  @step = apply(edit @game, @step, block) catch refusal {
     @refusal = refusal
     if @step is :warned(_) { :placing } else { @step }
   }
 }
 
 // Carries out the choice of a block, and returns the next step.
-fn Play.apply(edit self, block: BlockId) -> Step {
-  match @step {
+fn apply(edit game: Game, step: Step, block: BlockId) -> Step {
+  match step {
     :placing | :warned(_) => {
-      if @step != :warned(block) and @game.drive.is_dead_end(@game.history.incoming(), block) {
+      if step != :warned(block) and game.drive.is_dead_end(game.history.incoming(), block) {
         return :warned(block)
       }
 
-      @game.place(block)
+      game.place(block)
       :placing
     }
     :choosing_erase => {
-      if @game.drive.reclaim_refusal(block) is some(refusal) { fail refusal }
-      @continue_reclaim(block, [])
+      if game.drive.reclaim_refusal(block) is some(refusal) { fail refusal }
+      continue_reclaim(edit game, block, [])
     }
-    :moving(from, destinations) => @continue_reclaim(from, destinations + [block])
+    :moving(from, destinations) => continue_reclaim(edit game, from, destinations + [block])
   }
 }
 
-fn Play.continue_reclaim(edit self, from: BlockId, take destinations: List<BlockId>) -> Step {
-  if @game.drive.after_moves(from, destinations).blocks[from].live_pages() > 0 {
+fn continue_reclaim(edit game: Game, from: BlockId, take destinations: List<BlockId>) -> Step {
+  if game.drive.after_moves(from, destinations).blocks[from].live_pages() > 0 {
     return :moving(from, destinations)
   }
 
-  @game.reclaim(from, destinations)
+  game.reclaim(from, destinations)
   :placing
 }

@@ -66,11 +66,11 @@ pub spec fn Drive.copies(self, file: Str) -> Int { @blocks.sum(block => block.co
 
 pub spec fn Drive.total_wear(self) -> Int { @blocks.sum(block => block.wear) }
 
-spec fn has_same_files(a: Drive, b: Drive) -> Bool {
+pub spec fn has_same_files(a: Drive, b: Drive) -> Bool {
   every file: Text { a.copies(file) == b.copies(file) }
 }
 
-spec fn has_same_wear(a: Drive, b: Drive) -> Bool {
+pub spec fn has_same_wear(a: Drive, b: Drive) -> Bool {
   every id in 0..block_count { a.blocks[id].wear == b.blocks[id].wear }
 }
 
@@ -98,6 +98,23 @@ pub spec fn Drive.can_move(self, from: BlockId, destinations: [BlockId]) -> Bool
   destinations.size <= @survivors(from)
     and destinations.count_of(from) == 0
     and every to: BlockId { destinations.count_of(to) <= @room(to) }
+}
+
+// The block can be erased, and these are places for all of its survivors.
+pub spec fn Drive.can_reclaim(self, id: BlockId, destinations: [BlockId]) -> Bool {
+  @can_erase(id) and @can_move(id, destinations) and destinations.size == @survivors(id)
+}
+
+// What one erase does. The block is empty and has one more unit of wear, the others have the same
+// wear and the pages that they were sent, and every file has as many current copies as it had.
+pub spec fn is_erased(now: Drive, earlier: Drive, id: BlockId, destinations: [BlockId]) -> Bool {
+  has_same_files(now, earlier)
+    and now.writes == earlier.writes
+    and now.blocks[id].pages.is_empty()
+    and every other: BlockId {
+      now.blocks[other].wear == earlier.blocks[other].wear + Int(other == id)
+        and (other == id or now.room(other) == earlier.room(other) - destinations.count_of(other))
+    }
 }
 
 pub spec fn Drive.has_move(self) -> Bool {
@@ -248,10 +265,8 @@ pub fn Drive.after_moves(self, from: BlockId, destinations: [BlockId]) -> Drive 
 
 // Moves each survivor of a block to its destination, and then erases the block.
 pub fn Drive.reclaim(edit self, id: BlockId, destinations: [BlockId]) {
-  claim succeeds
-    == (old @can_erase(id)
-      and old @can_move(id, destinations)
-      and destinations.size == old @survivors(id))
+  claim succeeds == (old self).can_reclaim(id, destinations)
+  claim if succeeds { is_erased(self, old self, id, destinations) }
   claim has_same_files(self, old self) and @writes == old @writes
   claim if (old self).is_dead() or old @is_past_erasing() { fails }
   claim if fails { self == old self }
