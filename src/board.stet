@@ -1,7 +1,7 @@
 // The screen of a game in progress, and its keys.
 import extra/term_ui as ui
-import extra/tui { Run, Style }
-import ./game { Game }
+import extra/tui { Color, Run, Style }
+import ./game { Game, Outcome }
 import ./look { alarm, digit_keys, heat_style, muted, name_width, run, strong, timeline }
 import ./play { Play }
 import ./rules/drive { BlockId, Drive, Page, Refusal, block_ids, max_wear, pages_per_block }
@@ -131,27 +131,19 @@ fn show_ending(game: Game) {
   }
 
   ui.label("Your drive died after {game.drive.writes} writes: {cause}.")
-  if not game.is_over() {
-    return ui.label("The writes go on without you.", style: muted)
-  }
-
-  is_win = game.outlasted().size == game.opponents.size
-  ui.label(verdict(game), style: Style { color: if is_win { :green } else { :yellow }, bold: true })
+  outcome = game.outcome() else return ui.label("The writes go on without you.", style: muted)
+  color: Color = if outcome is :won(_) { :green } else { :yellow }
+  ui.label(verdict(game, outcome), style: Style { color, bold: true })
 }
 
-fn verdict(game: Game) -> Text {
-  best = game.opponents.max_by(opponent => opponent.drive.writes) else panic("there are rivals")
-  lead = game.drive.writes - best.drive.writes
-  if lead > 0 {
-    return "You win! You outlasted both rivals, by {lead.with_noun("write", "writes")}."
-  }
-
+fn verdict(game: Game, outcome: Outcome) -> Text {
   beaten = game.outlasted().map(rival => "You outlasted {rival.title}. ").join("")
-  if lead == 0 {
-    return "{beaten}You tied with {best.rival.title}, so one more write would win."
+  match outcome {
+    :won(margin) => "You win! You outlasted both rivals, by {margin.with_noun("write", "writes")}."
+    :tied(rival) => "{beaten}You tied with {rival.title}, so one more write would win."
+    :lost(rival, margin) =>
+      "{beaten}{rival.title} wins, {margin.with_noun("write", "writes")} ahead of you."
   }
-
-  "{beaten}{best.rival.title} wins, {(-lead).with_noun("write", "writes")} ahead of you."
 }
 
 fn refusal_text(refusal: Refusal) -> Text {

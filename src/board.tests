@@ -1,10 +1,11 @@
 // A Session runs the view with no terminal.
 import ./level { Level }
+import ./rules/rival { Rival, turn_keys }
 import ./workload { Puzzle }
 
 // Returns the text on the screen after these keys are typed, and then some time has passed.
-fn screen_after(keys: Str, puzzle: Puzzle = 1, seconds: Size = 0) -> Text {
-  var play = Play.new(Game.new(:weather, puzzle)), session = ui.Session.new((78, 24))
+fn screen_after(keys: Str, puzzle: Puzzle = 1, seconds: Size = 0, level: Level = :weather) -> Text {
+  var play = Play.new(Game.new(level, puzzle)), session = ui.Session.new((78, 24))
   session.send_keys(keys, uses_alt: false)
   for _ in 0..10 * seconds {
     _ = session.render((edit provider) => with ui.View = edit provider { show(edit play) })
@@ -130,4 +131,39 @@ test "outlasting one rival isn't a win" {
     + "3e6336666e44444e6e56666555e4454e2422224e55555e22222e5555e353333"
   expect screen_after(keys, puzzle: 14, seconds: 1)
     .contains("You outlasted Greedy. Sorter wins, 1 write ahead")
+}
+
+// Returns the screen at the end of a game in which the player's keys copy a rival, apart from how
+// often they park cold files.
+fn ending_after_copying(model: Rival, parks: Int, level: Level, puzzle: Puzzle) -> Text {
+  var (writes, history) = workload.start(level, puzzle)
+  var played = Drive.new(), keys = ""
+  while not played.is_dead() {
+    history.record(writes.next())
+    keys.add(turn_keys(model, parks, edit played, history))
+  }
+
+  screen_after(keys, puzzle, seconds: 3, level: level)
+}
+
+// The player can make every move that a rival makes, and it gets them the same score.
+test "on every level, copying Greedy loses, copying Sorter ties, and careful play wins" {
+  (level, greedy, sorter, careful) = each(
+    (Level.weather, 59, 72, 80),
+    (Level.laptop, 67, 84, 88),
+    (Level.build, 66, 78, 86),
+    (Level.observatory, 55, 66, 69),
+  )
+
+  loss = ending_after_copying(:greedy, 0, level, puzzle: 2)
+  expect loss.contains("\nYou    {greedy} written")
+  expect loss.lines().has("Sorter wins, {sorter - greedy} writes ahead of you.")
+
+  tie = ending_after_copying(:sorter, 1, level, puzzle: 2)
+  expect tie.contains("\nYou    {sorter} written")
+  expect tie.lines().has("You outlasted Greedy. You tied with Sorter, so one more write would win.")
+
+  win = ending_after_copying(:sorter, 6, level, puzzle: 2)
+  expect win.contains("\nYou    {careful} written")
+  expect win.lines().has("You win! You outlasted both rivals, by {careful - sorter} writes.")
 }

@@ -7,6 +7,9 @@ import ./workload { Puzzle, Workload, replay }
 
 pub data Opponent { rival: Rival, drive: Drive }
 
+// How a game ended for the player. The rival is one with the best score, and a margin is in writes.
+pub type Outcome = won(margin: Int) | tied(rival: Rival) | lost(rival: Rival, margin: Int)
+
 pub type Game {
   pub readonly level: Level,
   pub readonly puzzle: Puzzle,
@@ -22,6 +25,10 @@ pub type Game {
   claim replay(@level, @puzzle, @rounds + 1) is some(run)
     and identical(@workload, run.rest)
     and @history.files == (run.opening + run.writes).last_items(window)
+
+  // Each rival plays once.
+  claim @opponents.size == Rival.all.size
+    and every at, opponent in @opponents { opponent.rival == Rival.all[at] }
 
   // Nobody who's still playing has skipped a write, or taken an extra one.
   claim @drive.is_dead() or @drive.writes == @rounds
@@ -123,12 +130,53 @@ pub fn Game.reclaim(edit self, block: BlockId, destinations: [BlockId]) {
 }
 
 pub fn Game.is_over(self) -> Bool {
+  claim result
+    == (not @drive.has_move() and every opponent in @opponents { not opponent.drive.has_move() })
+
   @drive.is_dead() and @opponents.all(opponent => opponent.drive.is_dead())
 }
 
 // The rivals whose drives took fewer writes than the player's. A tie doesn't count.
 pub fn Game.outlasted(self) -> List<Rival> {
+  claim every opponent in @opponents {
+    result.has(opponent.rival) == (opponent.drive.writes < @drive.writes)
+  }
+
   @opponents
     .filter(opponent => opponent.drive.writes < @drive.writes)
     .map(opponent => opponent.rival)
+}
+
+// Returns none while any drive can still take a write.
+pub fn Game.outcome(self) -> Outcome? {
+  claim never panics
+  claim (result is not none) == @is_over()
+  claim if result is some(outcome) {
+    match outcome {
+      :won(margin) => margin > 0 and any rival: Rival { @is_best(rival, @drive.writes - margin) }
+      :tied(rival) => @is_best(rival, @drive.writes)
+      :lost(rival, margin) => margin > 0 and @is_best(rival, @drive.writes + margin)
+    }
+  }
+
+  // The player wins by taking more writes than every rival, and in no other way.
+  claim (result is some(:won(_)))
+    == (@is_over() and every opponent in @opponents { opponent.drive.writes < @drive.writes })
+
+  if not @is_over() { return none }
+  best = @opponents.max_by(opponent => opponent.drive.writes) else panic("there are rivals")
+  lead = @drive.writes - best.drive.writes
+  if lead > 0 {
+    :won(lead)
+  } else if lead == 0 {
+    :tied(best.rival)
+  } else {
+    :lost(best.rival, -lead)
+  }
+}
+
+// This rival has this score, and no rival has more.
+spec fn Game.is_best(self, rival: Rival, score: Int) -> Bool {
+  (any opponent in @opponents { opponent.rival == rival and opponent.drive.writes == score })
+    and every opponent in @opponents { opponent.drive.writes <= score }
 }

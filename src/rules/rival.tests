@@ -41,3 +41,25 @@ pub fn play_carefully(take drive: Drive, history: History) -> Drive {
 
   Rival.sorter.play(drive, history)
 }
+
+// Takes a turn as this rival would, but parks cold files in the first `parks` blocks that wear out.
+// Returns the keys that a person would press to do the same.
+pub fn turn_keys(rival: Rival, parks: Int, edit drive: Drive, history: History) -> Text {
+  var keys = ""
+  while rival.block_to_reclaim(drive, history) is some(id) {
+    destinations = rival.destinations(drive, id, history)
+    keys.add("e{id + 1}" + destinations.map(to => "{to + 1}").join(""))
+    drive.reclaim(id, destinations)
+    if drive.blocks.count(block => block.is_worn_out()) > parks { continue }
+
+    unparked = drive
+    park_cold_files(edit drive, id, history)
+    for from in block_ids.filter(from => drive.blocks[from].wear > unparked.blocks[from].wear) {
+      keys.add("e{from + 1}" + "{id + 1}".repeat(pages_per_block))
+    }
+  }
+
+  to = rival.block_for(history.incoming(), drive, history)
+  drive.write(history.incoming(), to)
+  keys + "{to + 1}"
+}
