@@ -1,5 +1,8 @@
 // A Session runs the view with no terminal.
 import random
+import ./game { Game }
+import ./play { Play }
+import ./rules/drive { Drive }
 import ./workload
 
 // Starts puzzle 1 of the first level, and fills the drive without erasing.
@@ -113,4 +116,75 @@ test "the player is shown every write that the rivals are given" {
     session.send_keys(keys[at..at + 1], uses_alt: false)
     session.advance(100ms)
   }
+}
+
+// What the screen should say of a block: its title, and then a line for each page.
+fn block_lines(drive: Drive, id: Int) -> List<Text> {
+  block = drive.blocks[id]
+  life = ["♥♥♥", "♥♥", "♥", "worn"][block.wear]
+  var lines: List<Text> = ["{id + 1} {life}"]
+  for page in block.pages {
+    lines.push(if page.is_live { page.file } else { "░░░░░░░░" })
+  }
+
+  lines.grow_to(5, "")
+  lines
+}
+
+// The same, read from the screen, without the border or the guesses beside the names.
+fn block_on(screen: Str, id: Int) -> List<Text> {
+  screen.lines()[1..6].map(line => {
+    name = line.char_list()[13 * id + 1..13 * id + 9].map(letter => "{letter}").join("")
+    copy name.replace("─", "").trim()
+  })
+}
+
+// A player's row, with single spaces: the score, and the drive in miniature.
+fn score_row(name: Str, drive: Drive) -> Text {
+  var row = "{name} {drive.writes} written {drive.moves} moved"
+  for block in drive.blocks {
+    row.add(" " + block.pages.map(page => if page.is_live { "■" } else { "░" }).join(""))
+    row.add("·".repeat(4 - block.pages.size) + ["♥3", "♥2", "♥1", ""][block.wear])
+  }
+
+  if drive.is_dead() { "{row} out" } else { row }
+}
+
+// The proofs end at Play, so this covers the way there from the keys, and back to the screen.
+test "each key makes its own move and no other, and the screen shows the result" {
+  (level, puzzle) = (each(Level.all), each(3, 4))
+  var app = App { puzzle }, session = ui.Session.new((78, 24)), rng = random.new(puzzle)
+  app.start(level)
+  var twin = Play.new(Game.new(level, puzzle))
+  keys = "123456123456123456eee\x1b07anuy "
+  while not twin.game.drive.is_dead() {
+    at = rng.below(keys.size)
+    match keys[at] {
+      '1'..='6' => twin.choose(keys[at] - '1')
+      'e' => twin.start_erase()
+      '\x1b' => twin.cancel()
+      else => {}
+    }
+
+    session.send_keys(keys[at..at + 1], uses_alt: false)
+    screen = app.screen(edit session)
+    play = app.play else panic("a game is under way")
+    expect play.step == twin.step and play.game.history == twin.game.history
+    expect play.game.drive == twin.game.drive
+    expect screen.contains("Your drive died") == twin.game.drive.is_dead()
+
+    shown = twin.shown_drive()
+    for id in 0..6 { expect block_on(screen, id) == block_lines(shown, id) }
+
+    rows = screen.lines().map(line => line.words().list().join(" "))
+    expect rows.has(score_row("You", shown))
+    for opponent in twin.game.opponents {
+      expect rows.has(score_row(opponent.rival.title, opponent.drive))
+    }
+
+    heading = if twin.step is :moving(_, _) { "Move" } else { "Write {twin.game.rounds + 1}" }
+    expect twin.game.drive.is_dead() or rows[7].starts_with("{heading} {twin.file_in_hand()} ")
+  }
+
+  expect twin.game.drive.moves > 0
 }
