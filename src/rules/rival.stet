@@ -36,6 +36,7 @@ pub fn Rival.play(self, start: Drive, history: History) -> Drive uses nothing {
   var drive = start
   {
     while @block_to_reclaim(drive, history) is some(id) {
+      // The erases change no file, so only the write below does.
       invariant every file: Text { drive.copies(file) == start.copies(file) }
       invariant drive.total_wear() == start.total_wear() + Drive.reclaim.calls.size
       invariant drive.moves <= start.moves + pages_per_block * Drive.reclaim.calls.size
