@@ -27,6 +27,10 @@ pub fn Rival.play(self, start: Drive, history: History) -> Drive uses nothing {
   claim every id: BlockId { result.blocks[id].wear >= start.blocks[id].wear }
   claim result.moves <= start.moves + pages_per_block * (result.total_wear() - start.total_wear())
 
+  // It can't keep the moves of an erase that it only tried out, or swap its drive for a new one.
+  claim never uses Drive.after_moves except [Drive.reclaim, Rival.destinations]
+  claim never uses Drive.new
+
   // It always finds a legal move.
   claim never panics
   claim terminates
