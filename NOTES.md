@@ -1,11 +1,7 @@
 # Notes
 
 ## Open questions
-- The spec doesn't say how big a write is. Here every file is one page.
-- It doesn't say who moves the pages that are still alive in a reclaimed block. Here the player
-  does, into free pages of other blocks, so a drive that's too full can't reclaim anything.
-- It doesn't say what a worn-out block can still do. Here it can be filled one last time, and
-  keeps its pages, but can never be erased again.
+None.
 
 ## Rules that must always hold
 1. Every file that I've written has exactly one current copy on my drive.
@@ -16,13 +12,18 @@
 6. A move that's refused changes nothing, and my game ends only when I have no move left.
 
 ## Other rules
-- A drive has 6 blocks of 4 pages, and each block can be erased 3 times.
+- A file is one page.
+- A drive has 6 blocks of 4 pages, and each block can be erased 3 times. A worn-out block can be
+  filled once more, and keeps its pages, but can never be erased again.
+- The player moves an erased block's survivors into other blocks' free pages, so a drive that's too
+  full can't reclaim anything.
 - A file's old copy stays alive until the new one is written, so an erase has to move it too.
-- Any block that has a written page may be erased, even if none of its pages is stale.
+- A block that has a written page may be erased even if none of its pages is stale.
 - An erase doesn't use up a turn, and happens all at once, when its last survivor has a place.
 - A write has to be chosen twice in a row exactly when a block that has a stale page can be erased
   now, and no block could ever be erased after the write. So there's no warning if the only erases
-  that it rules out are of blocks with nothing stale, which would win no page back.
+  that it rules out are of blocks with nothing stale, which would win no page back. Choosing
+  another block in between, even a full one, or pressing e or Esc, starts the count again.
 - The score is the number of incoming writes taken. Moved pages don't count, and a tie isn't a win.
 - When the player's drive dies, the rivals play on with the same writes until theirs do.
 - The history is the last 28 writes, including the incoming one. A game starts with an empty drive

@@ -35,22 +35,50 @@ It needs a terminal of at least 78 columns and 24 rows.
 | q | Go back to the menu, or quit from it |
 
 ## What's proved
-- A drive never has two current copies of a file. A write makes the new page the current copy, and
-  loses no other file.
-- Erasing never loses a file, on your drive or a rival's.
-- Each erase adds exactly one unit of wear to its block, and none to any other. Writing and moving
-  pages add none.
-- A write or an erase that's refused leaves the drive as it was. A write is refused only if its
-  block is full.
-- A drive that's called dead has no write or erase left that it would accept.
-- A rival's move follows from the rivals' own drives and the history that you were given, and from
-  nothing else. Nobody who's still playing skips a write or takes an extra one.
+These hold for every level, every puzzle and any choices that you make.
+
+- **Files.** Each of the three drives has exactly one current copy of every file that it has taken,
+  and none of any other. A write goes to the block that you chose, and erasing never loses a file.
+- **Wear.** Each erase adds exactly one unit of wear to its block, and none to any other. Writing,
+  moving pages and taking back an erase add none. A rival's turn adds one unit for each erase that
+  it makes, and takes none away.
+- **The same writes.** The incoming writes are the puzzle's, in order and with none dropped, and the
+  history is the latest of them. All three drives start empty and alike, and nobody who's still
+  playing skips a write or takes an extra one.
+- **The rivals.** A rival's move follows from its own drive and the names in that history, so it
+  doesn't depend on how you play. It always finishes its turn, with moves that the drive accepts.
+- **Your moves.** A write is refused only if its block is full. An erase is refused only if its block
+  is worn out or empty, or the others have no room for its survivors. Once it's begun, it can always
+  be finished. A refused choice changes no drive, score or history.
+- **The end.** A drive is dead exactly when it has no write or erase left. You win exactly when all
+  three are dead and yours took the most writes, without a tie. The margin is over the best rival.
+- **The warning.** A write has to be chosen twice exactly when you could still erase a block that
+  has a stale page, and could never erase any block after it.
+- **Heat.** Whether a file is hot, warm or cold, and its beat, follow from the history as NOTES.md
+  says.
+
+The compiler also checks that the rivals' code can't import the levels or the workload, or use a
+port, and that a rival moves pages only by erasing.
+
+### Where the proofs stop
+- They start at the choice of a block, and end at the state of the game. Reading the keys and
+  drawing the screen are only tested.
+- "The puzzle's writes" are whatever its workload makes when it's run alone. That those suit the
+  level, and that the workload never panics, is only tested.
+- The sizes, such as 6 blocks, 3 erases and 28 writes of history, are constants that the claims
+  share with the code. Their values are only tested.
+- Nothing can stop someone from typing knowledge of a level, such as a file's name, into a rival.
 
 ## What's only tested
-- That an erase which should be allowed can be carried out, and the warning before a write that
-  would end all erasing.
-- That the rivals always finish their turns with legal moves. The drive checks each of their moves
-  as they make it, as it does yours.
-- The writes that each level makes, the forecasts, and that careful play can beat both rivals on
-  every level.
-- The screen and the keys, including that you're shown all of the history that the rivals get.
+- That each key makes its own move, and that the screen shows the drives, the scores and all of the
+  history that the rivals get. That's checked after each key of some whole games on every level.
+- The words of the verdict, for a win, a tie and a loss on every level.
+- That each survivor lands in the block that was chosen for it. How many land in each is proved.
+- The writes that each level makes, and the guess of how long a page will live.
+- Each rival's habits, and that careful play can beat both on every level. Not every puzzle is known
+  to be winnable.
+- The menu, the help, the dialogs and putting the terminal back.
+
+## What's checked at run time
+Any index or sum that isn't proved safe, as in the workload and the screen, and that the workload
+has a job to run. A failed check is a panic. A rival's turn is proved never to panic.
