@@ -43,13 +43,14 @@ These hold for every level, every puzzle and any choices that you make.
   moving pages and taking back an erase add none. A rival's turn adds one unit for each erase that
   it makes, and takes none away.
 - **The same writes.** The incoming writes are the puzzle's, in order and with none dropped, and the
-  history is the latest of them. All three drives start empty and alike, and nobody who's still
-  playing skips a write or takes an extra one.
+  history is the puzzle's latest writes, up to the incoming one. All three drives start empty and
+  alike, and nobody who's still playing skips a write or takes an extra one.
 - **The rivals.** A rival's move follows from its own drive and the names in that history, so it
   doesn't depend on how you play. It always finishes its turn, with moves that the drive accepts.
-- **Your moves.** A write is refused only if its block is full. An erase is refused only if its block
-  is worn out or empty, or the others have no room for its survivors. Once it's begun, it can always
-  be finished. A refused choice changes no drive, score or history.
+- **Your moves.** A write is refused only if its block is full. An erase is refused only if its
+  block is worn out or empty, or the others have no room for its survivors. A survivor can go to any
+  other block that has room, and the erase can always be finished. A refused choice changes no
+  drive, score or history.
 - **The end.** A drive is dead exactly when it has no write or erase left. You win exactly when all
   three are dead and yours took the most writes, without a tie. The margin is over the best rival.
 - **The warning.** A write has to be chosen twice exactly when you could still erase a block that
@@ -63,8 +64,8 @@ port, and that a rival moves pages only by erasing.
 ### Where the proofs stop
 - They start at the choice of a block, and end at the state of the game. Reading the keys and
   drawing the screen are only tested.
-- "The puzzle's writes" are whatever its workload makes when it's run alone. That those suit the
-  level, and that the workload never panics, is only tested.
+- "The puzzle's writes" are whatever its workload makes when it's run alone. The proofs assume that
+  it doesn't panic. That, and that its writes suit the level, is only tested.
 - The sizes, such as 6 blocks, 3 erases and 28 writes of history, are constants that the claims
   share with the code. Their values are only tested.
 - Nothing can stop someone from typing knowledge of a level, such as a file's name, into a rival.
