@@ -133,6 +133,12 @@ test "outlasting one rival isn't a win" {
     .contains("You outlasted Greedy. Sorter wins, 1 write ahead")
 }
 
+test "a tie between the rivals isn't a win for either" {
+  ending = screen_after("{nearly_full}66", puzzle: 154, seconds: 5, level: :observatory)
+  expect ending.contains("\nGreedy 57 written") and ending.contains("\nSorter 57 written")
+  expect ending.lines().has("Greedy and Sorter tie, 33 writes ahead of you.")
+}
+
 // Returns the screen at the end of a game in which the player's keys copy a rival, apart from how
 // often they park cold files.
 fn ending_after_copying(model: Rival, parks: Int, level: Level, puzzle: Puzzle) -> Text {
