@@ -139,6 +139,26 @@ test "a tie between the rivals isn't a win for either" {
   expect ending.lines().has("Greedy and Sorter tie, 33 writes ahead of you.")
 }
 
+test "in every order of finishing, the verdict names all who came first, and only one can win" {
+  (player, greedy, sorter) = (each(0..3), each(0..3), each(0..3))
+  var play = Play.new(game.finished_game(player, greedy, sorter))
+  var session = ui.Session.new((78, 24))
+  screen = session.render((edit provider) => with ui.View = edit provider { show(edit play) })
+  line = screen.text().lines()[8]
+  expect line.ends_with(".")
+
+  best = max(player, max(greedy, sorter))
+  is_tie = [player, greedy, sorter].count(score => score == best) > 1
+  expect line.contains(" tie") == is_tie
+  expect line.contains("You win") == (player == best and not is_tie)
+  expect line.contains("You tied") == (player == best and is_tie)
+  expect line.contains(" {4 * (best - player)} writes ahead") == (player < best)
+  for (name, score) in [("Greedy", greedy), ("Sorter", sorter)] {
+    expect line.contains("{name} wins") == (score == best and not is_tie)
+    expect line.replace("You outlasted {name}.", "").contains(name) == (score == best)
+  }
+}
+
 // Returns the screen at the end of a game in which the player's keys copy a rival, apart from how
 // often they park cold files.
 fn ending_after_copying(model: Rival, parks: Int, level: Level, puzzle: Puzzle) -> Text {

@@ -163,6 +163,16 @@ pub fn Game.outcome(self) -> Outcome? {
   claim (result is some(:won(_)))
     == (@is_over() and every opponent in @opponents { opponent.drive.writes < @drive.writes })
 
+  // So does a rival, by taking more than the player and the other rival.
+  claim every opponent in @opponents {
+    (result is some(:lost(winner, _)) and winner == opponent.rival)
+      == (@is_over()
+        and @drive.writes < opponent.drive.writes
+        and every other in @opponents {
+          other.rival == opponent.rival or other.drive.writes < opponent.drive.writes
+        })
+  }
+
   if not @is_over() { return none }
   best = @opponents.max_by(opponent => opponent.drive.writes) else panic("there are rivals")
   lead = @drive.writes - best.drive.writes

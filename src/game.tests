@@ -1,4 +1,4 @@
-import ./rules/drive { block_ids, pages_per_block }
+import ./rules/drive { block_count, block_ids, pages_per_block }
 
 // Writes to the first block that has room, and never erases.
 fn Game.place_anywhere(edit self) {
@@ -117,4 +117,33 @@ test "the writes and the rivals' scores don't depend on when the player goes out
   }
 
   expect player_scores.size > 1
+}
+
+// A drive that died after winning back this many blocks.
+fn dead_drive(erases: Int) -> Drive {
+  var drive = Drive.new()
+  for id in 0..erases {
+    for _ in 0..pages_per_block { drive.write("hot", id) }
+  }
+
+  for id in reverse 0..block_count {
+    if id < erases { drive.reclaim(id, []) }
+    for page in 0..pages_per_block {
+      drive.write(if page == 0 { "hot" } else { "cold {id} {page}" }, id)
+    }
+  }
+
+  drive
+}
+
+// A finished game, in which each score is 24 and then 4 for each of that player's erases.
+pub fn finished_game(player: Int, greedy: Int, sorter: Int) -> Game {
+  Game {
+    ..Game.new(:weather, 1),
+    drive: dead_drive(player),
+    opponents: [
+      Opponent { rival: :greedy, drive: dead_drive(greedy) },
+      Opponent { rival: :sorter, drive: dead_drive(sorter) },
+    ],
+  }
 }
