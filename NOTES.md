@@ -24,7 +24,8 @@ None.
   now, and no block could ever be erased after the write. So there's no warning if the only erases
   that it rules out are of blocks with nothing stale, which would win no page back. Choosing
   another block in between, even a full one, or pressing e or Esc, starts the count again.
-- The score is the number of incoming writes taken. Moved pages don't count, and a tie isn't a win.
+- The score is the number of incoming writes taken. Moved pages don't count, and a tie isn't a win,
+  for the player or for a rival. The verdict names everyone who shares the best score.
 - When the player's drive dies, the rivals play on with the same writes until theirs do.
 - The history is the last 28 writes, including the incoming one. A game starts with an empty drive
   and a full history.

@@ -51,8 +51,9 @@ These hold for every level, every puzzle and any choices that you make.
   block is worn out or empty, or the others have no room for its survivors. A survivor can go to any
   other block that has room, and the erase can always be finished. A refused choice changes no
   drive, score or history.
-- **The end.** A drive is dead exactly when it has no write or erase left. You win exactly when all
-  three are dead and yours took the most writes, without a tie. The margin is over the best rival.
+- **The end.** A drive is dead exactly when it has no write or erase left. You or a rival win
+  exactly when all three are dead and the winner's took more writes than both others. Otherwise it
+  ends in a tie among all who have the best score. The margin is between you and the best rival.
 - **The warning.** A write has to be chosen twice exactly when you could still erase a block that
   has a stale page, and could never erase any block after it.
 - **Heat.** Whether a file is hot, warm or cold, and its beat, follow from the history as NOTES.md
@@ -73,7 +74,7 @@ port, and that a rival moves pages only by erasing.
 ## What's only tested
 - That each key makes its own move, and that the screen shows the drives, the scores and all of the
   history that the rivals get. That's checked after each key of some whole games on every level.
-- The words of the verdict, for a win, a tie and a loss on every level.
+- The words of the verdict, for every order of finishing.
 - That each survivor lands in the block that was chosen for it. How many land in each is proved.
 - The writes that each level makes, and the guess of how long a page will live.
 - Each rival's habits, and that careful play can beat both on every level. Not every puzzle is known

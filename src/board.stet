@@ -6,6 +6,7 @@ import ./look { alarm, digit_keys, heat_style, muted, name_width, run, strong, t
 import ./play { Play }
 import ./rules/drive { BlockId, Drive, Page, Refusal, block_ids, max_wear, pages_per_block }
 import ./rules/history { History, window }
+import ./rules/rival { Rival }
 
 const block_width = 13
 const history_rows = 8
@@ -140,11 +141,15 @@ fn verdict(game: Game, outcome: Outcome) -> Text {
   beaten = game.outlasted().map(rival => "You outlasted {rival.title}. ").join("")
   match outcome {
     :won(margin) => "You win! You outlasted both rivals, by {margin.with_noun("write", "writes")}."
-    :tied(rival) => "{beaten}You tied with {rival.title}, so one more write would win."
-    :lost(rival, margin) =>
-      "{beaten}{rival.title} wins, {margin.with_noun("write", "writes")} ahead of you."
+    :lost(winner, margin) =>
+      "{beaten}{winner.title} wins, {margin.with_noun("write", "writes")} ahead of you."
+    :tied(leaders, 0) => "{beaten}You tied with {titles(leaders)}, so one more write would win."
+    :tied(leaders, margin) =>
+      "{titles(leaders)} tie, {margin.with_noun("write", "writes")} ahead of you."
   }
 }
+
+fn titles(rivals: [Rival]) -> Text { rivals.map(rival => rival.title).join(" and ") }
 
 fn refusal_text(refusal: Refusal) -> Text {
   match refusal {

@@ -7,8 +7,12 @@ import ./workload { Puzzle, Workload, replay }
 
 pub data Opponent { rival: Rival, drive: Drive }
 
-// How a game ended for the player. The rival is one with the best score, and a margin is in writes.
-pub type Outcome = won(margin: Int) | tied(rival: Rival) | lost(rival: Rival, margin: Int)
+// How a game ended. A margin is the number of writes between the player and the best rival.
+pub type Outcome =
+  | won(margin: Int)
+  | lost(winner: Rival, margin: Int)
+  // Nobody won. These rivals share the best score, and so does the player if the margin is 0.
+  | tied(leaders: List<Rival>, margin: Int)
 
 pub type Game {
   pub readonly level: Level,
@@ -154,8 +158,10 @@ pub fn Game.outcome(self) -> Outcome? {
   claim if result is some(outcome) {
     match outcome {
       :won(margin) => margin > 0 and any rival: Rival { @is_best(rival, @drive.writes - margin) }
-      :tied(rival) => @is_best(rival, @drive.writes)
-      :lost(rival, margin) => margin > 0 and @is_best(rival, @drive.writes + margin)
+      :lost(winner, margin) => margin > 0 and @is_best(winner, @drive.writes + margin)
+      :tied(leaders, margin) => margin >= 0 and not leaders.is_empty() and every rival: Rival {
+        leaders.has(rival) == @is_best(rival, @drive.writes + margin)
+      }
     }
   }
 
@@ -166,23 +172,20 @@ pub fn Game.outcome(self) -> Outcome? {
   // So does a rival, by taking more than the player and the other rival.
   claim every opponent in @opponents {
     (result is some(:lost(winner, _)) and winner == opponent.rival)
-      == (@is_over()
-        and @drive.writes < opponent.drive.writes
-        and every other in @opponents {
-          other.rival == opponent.rival or other.drive.writes < opponent.drive.writes
-        })
+      == (@is_over() and @drive.writes < opponent.drive.writes and every other in @opponents {
+        other.rival == opponent.rival or other.drive.writes < opponent.drive.writes
+      })
   }
 
   if not @is_over() { return none }
-  best = @opponents.max_by(opponent => opponent.drive.writes) else panic("there are rivals")
-  lead = @drive.writes - best.drive.writes
-  if lead > 0 {
-    :won(lead)
-  } else if lead == 0 {
-    :tied(best.rival)
-  } else {
-    :lost(best.rival, -lead)
-  }
+  best = @opponents.map(opponent => opponent.drive.writes).max() else panic("there are rivals")
+  if @drive.writes > best { return :won(@drive.writes - best) }
+
+  margin = best - @drive.writes
+  leaders =
+    @opponents.filter(opponent => opponent.drive.writes == best).map(opponent => opponent.rival)
+
+  if margin > 0 and leaders is [winner] { :lost(winner, margin) } else { :tied(leaders, margin) }
 }
 
 // This rival has this score, and no rival has more.
