@@ -22,6 +22,10 @@ pub fn Rival.play(self, start: Drive, history: History) -> Drive uses nothing {
     file == history.incoming() or result.copies(file) == start.copies(file)
   }
 
+  // It can't rewrite some other file that would suit it better, which the counts above wouldn't
+  // show.
+  claim before Drive.write(_, file, _) { file == history.incoming() }
+
   // Its wear is one unit for each erase that it makes, and it moves pages only to make those.
   claim result.total_wear() == start.total_wear() + Drive.reclaim.calls.size
   claim every id: BlockId { result.blocks[id].wear >= start.blocks[id].wear }
