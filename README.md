@@ -38,13 +38,14 @@ It needs a terminal of at least 78 columns and 24 rows.
 These hold for every level, every puzzle and any choices that you make.
 
 - **Files.** Each of the three drives has exactly one current copy of every file that it has taken,
-  and none of any other. A write goes to the block that you chose, and erasing never loses a file.
+  and none of any other. A write goes to the block that you chose, and moves no other file. Erasing
+  never loses a file: each survivor lands in the block that was chosen for it, and the rest stay put.
 - **Wear.** Each erase adds exactly one unit of wear to its block, and none to any other. Writing,
   moving pages and taking back an erase add none. A rival's turn adds one unit for each erase that
   it makes, and takes none away.
 - **The same writes.** The incoming writes are the puzzle's, in order and with none dropped, and the
   history is the puzzle's latest writes, up to the incoming one. All three drives start empty and
-  alike, and nobody who's still playing skips a write or takes an extra one.
+  alike, and nobody who's still playing skips a write, swaps it for another or takes an extra one.
 - **The rivals.** A rival's move follows from its own drive and the names in that history, so it
   doesn't depend on how you play. It always finishes its turn, with moves that the drive accepts.
 - **Your moves.** A write is refused only if its block is full. An erase is refused only if its
@@ -75,7 +76,6 @@ port, and that a rival moves pages only by erasing.
 - That each key makes its own move, and that the screen shows the drives, the scores and all of the
   history that the rivals get. That's checked after each key of some whole games on every level.
 - The words of the verdict, for every order of finishing.
-- That each survivor lands in the block that was chosen for it. How many land in each is proved.
 - The writes that each level makes, and the guess of how long a page will live.
 - Each rival's habits, and that careful play can beat both on every level. Not every puzzle is known
   to be winnable.

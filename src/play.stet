@@ -111,6 +111,11 @@ pub fn Play.shown_drive(self) -> Drive {
 // one.
 pub fn Play.file_in_hand(self) -> Text {
   claim never panics
+  claim match @step {
+    :moving(from, destinations) =>
+      result == @game.drive.blocks[from].live_files()[destinations.size]
+    else => result == @game.history.incoming()
+  }
 
   :moving(from, _) = @step else return @game.history.incoming()
   @shown_drive().blocks[from].first_survivor() else panic("a survivor is left to move")

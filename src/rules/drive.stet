@@ -29,13 +29,23 @@ pub fn Block.stale_pages(self) -> Int { @pages.count(page => not page.is_live) }
 pub fn Block.is_worn_out(self) -> Bool { @wear == max_wear }
 
 // The file that has to move next before the block can be erased.
-pub fn Block.first_survivor(self) -> Text? { @pages.first_where(page => page.is_live)?.file }
+pub fn Block.first_survivor(self) -> Text? {
+  claim result == @live_files().first()
+
+  @pages.first_where(page => page.is_live)?.file
+}
 
 pub spec fn Block.copies(self, file: Str) -> Int {
   @pages.count(page => page.is_live and page.file == file)
 }
 
+// The files that are alive in it, in the order in which an erase moves them.
+pub spec fn Block.live_files(self) -> [Text] {
+  @pages.filter(page => page.is_live).map(page => page.file)
+}
+
 fn Block.mark_stale(edit self, file: Str) {
+  claim @live_files() == (old self).live_files().filter(name => name != file)
   claim @pages.size == old @pages.size and @wear == old @wear
   claim @pages.count(page => page.is_live)
     == (old @pages).count(page => page.is_live) - old @copies(file)
@@ -43,9 +53,12 @@ fn Block.mark_stale(edit self, file: Str) {
     @copies(other) == if other == file { 0 } else { old @copies(other) }
   }
 
+  spec earlier = self
   for edit page in @pages {
     if page.file == file { page.is_live = false }
   }
+
+  proof live_files_after_marking(earlier.pages, @pages, file)
 }
 
 pub type Drive {
@@ -105,10 +118,22 @@ pub spec fn Drive.can_reclaim(self, id: BlockId, destinations: [BlockId]) -> Boo
   @can_erase(id) and @can_move(id, destinations) and destinations.size == @survivors(id)
 }
 
+// The first survivors of a block are each in their own destination, and no file has left any other
+// block.
+pub spec fn has_moved(now: Drive, earlier: Drive, from: BlockId, destinations: [BlockId]) -> Bool {
+  survivors = earlier.blocks[from].live_files()
+  destinations.size <= survivors.size
+    and (every at, to in destinations { now.blocks[to].copies(survivors[at]) == 1 })
+    and every id: BlockId, file: Text {
+      id == from or now.blocks[id].copies(file) >= earlier.blocks[id].copies(file)
+    }
+}
+
 // What one erase does. The block is empty and has one more unit of wear, the others have the same
 // wear and the pages that they were sent, and every file has as many current copies as it had.
 pub spec fn is_erased(now: Drive, earlier: Drive, id: BlockId, destinations: [BlockId]) -> Bool {
   has_same_files(now, earlier)
+    and has_moved(now, earlier, id, destinations)
     and now.writes == earlier.writes
     and now.blocks[id].pages.is_empty()
     and every other: BlockId {
@@ -164,6 +189,10 @@ pub fn Drive.write(edit self, file: Str, to: BlockId) {
 
   claim if succeeds { @copies(file) == 1 and @writes == old @writes + 1 }
   claim every other: Text { other == file or @copies(other) == old @copies(other) }
+  claim every id: BlockId, other: Text {
+    other == file or @blocks[id].copies(other) == old @blocks[id].copies(other)
+  }
+
   claim has_same_wear(self, old self) and @total_wear() == old @total_wear()
   claim if succeeds {
     @total_room() == old @total_room() - 1 and @moves == old @moves
@@ -171,6 +200,10 @@ pub fn Drive.write(edit self, file: Str, to: BlockId) {
 
   claim if (old self).is_dead() { fails }
   claim if old @is_past_erasing() { @is_past_erasing() }
+
+  prove every id: BlockId { @blocks[id].copies(file) <= 1 } by {
+    six_blocks(self, block => block.copies(file))
+  }
 
   @store(file, to)
   prove @total_room() == old @total_room() - 1
@@ -197,6 +230,20 @@ fn Drive.store(edit self, file: Str, to: BlockId) {
 
   claim if succeeds { @copies(file) == 1 }
   claim every other: Text { other == file or @copies(other) == old @copies(other) }
+  claim if succeeds {
+    every id: BlockId, other: Text {
+      @blocks[id].copies(other)
+        == if other == file { Int(id == to) } else { old @blocks[id].copies(other) }
+    }
+  }
+
+  claim if succeeds {
+    every id: BlockId {
+      id == to
+        or @blocks[id].live_files() == (old @blocks[id]).live_files().filter(name => name != file)
+    }
+  }
+
   claim has_same_wear(self, old self) and @writes == old @writes
   claim if succeeds {
     every id: BlockId {
@@ -207,6 +254,10 @@ fn Drive.store(edit self, file: Str, to: BlockId) {
 
   if @blocks[to].free_pages() == 0 { fail Refusal.full(to) }
   for edit block in @blocks { block.mark_stale(file) }
+  prove every id: BlockId {
+    @survivors(id) == old @survivors(id) - old @blocks[id].copies(file)
+  }
+
   @blocks[to].pages.push(Page { file, is_live: true })
 }
 
@@ -230,6 +281,11 @@ pub fn Drive.after_moves(self, from: BlockId, destinations: [BlockId]) -> Drive 
   }
 
   claim succeeds == @can_move(from, destinations)
+  claim if succeeds { has_moved(result, self, from, destinations) }
+  claim if succeeds {
+    result.blocks[from].live_files() == @blocks[from].live_files()[destinations.size..]
+  }
+
   claim if succeeds {
     result.survivors(from) == @survivors(from) - destinations.size
   }
@@ -242,6 +298,8 @@ pub fn Drive.after_moves(self, from: BlockId, destinations: [BlockId]) -> Drive 
   for at, to in destinations {
     invariant has_same_files(drive, self) and has_same_wear(drive, self)
     invariant drive.survivors(from) == @survivors(from) - at
+    invariant has_moved(drive, self, from, destinations[..at])
+    invariant drive.blocks[from].live_files() == @blocks[from].live_files()[at..]
     invariant destinations[..at].count_of(from) == 0
     invariant every id: BlockId {
       drive.room(id) == @room(id) - destinations[..at].count_of(id)
@@ -249,18 +307,39 @@ pub fn Drive.after_moves(self, from: BlockId, destinations: [BlockId]) -> Drive 
 
     prove destinations[..at + 1] == destinations[..at] + [to]
     prove destinations.count_of(to) >= destinations[..at].count_of(to) + 1
-    if to == from { fail Refusal.being_erased(from) }
-    survivor = drive.blocks[from].first_survivor() else fail Refusal.wrong_count
-    prove drive.blocks[from].copies(survivor) >= 1
-    prove drive.blocks[from].copies(survivor) == 1 and drive.copies(survivor) == 1 by {
-      six_blocks(drive, block => block.copies(survivor))
-    }
-
-    drive.store(survivor, to)
-    drive.moves += 1
+    drive.move_survivor(from, to)
   }
 
   drive
+}
+
+fn Drive.move_survivor(edit self, from: BlockId, to: BlockId) {
+  claim succeeds == (to != from and old @survivors(from) > 0 and old @room(to) > 0)
+  claim has_same_files(self, old self) and has_same_wear(self, old self) and @writes == old @writes
+  claim if succeeds {
+    @moves == old @moves + 1 and @survivors(from) == old @survivors(from) - 1
+  }
+
+  claim if succeeds {
+    every id: BlockId { @room(id) == old @room(id) - Int(id == to) }
+  }
+
+  claim if succeeds { has_moved(self, old self, from, [to]) }
+  claim if succeeds {
+    @blocks[from].live_files() == (old @blocks[from]).live_files()[1..]
+  }
+
+  if to == from { fail Refusal.being_erased(from) }
+  survivor = @blocks[from].first_survivor() else fail Refusal.wrong_count
+  prove @blocks[from].copies(survivor) >= 1
+  prove @copies(survivor) == 1
+      and every id: BlockId { @blocks[id].copies(survivor) == Int(id == from) } by {
+    six_blocks(self, block => block.copies(survivor))
+  }
+
+  proof only_the_first_leaves(@blocks[from], survivor)
+  @store(survivor, to)
+  @moves += 1
 }
 
 // Moves each survivor of a block to its destination, and then erases the block.

@@ -20,3 +20,23 @@ proof fn six_destinations(ids: [BlockId]) {
       + ids.count_of(4)
       + ids.count_of(5)
 }
+
+proof fn live_files_after_marking(earlier: [Page], now: [Page], file: Str) {
+  require now.size == earlier.size,
+    every at, page in earlier {
+      now[at].file == page.file and now[at].is_live == (page.is_live and page.file != file)
+    }
+
+  claim now.filter(page => page.is_live).map(page => page.file)
+    == earlier.filter(page => page.is_live).map(page => page.file).filter(name => name != file)
+
+  if now.size > 0 {
+    live_files_after_marking(earlier[..now.size - 1], now[..now.size - 1], file)
+  }
+}
+
+proof fn only_the_first_leaves(block: Block, file: Str) {
+  require block.copies(file) == 1, block.live_files().first() is some(first) and first == file
+
+  claim block.live_files().filter(name => name != file) == block.live_files()[1..]
+}
