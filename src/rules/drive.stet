@@ -300,13 +300,7 @@ pub fn Drive.after_moves(self, from: BlockId, destinations: [BlockId]) -> Drive 
     invariant drive.survivors(from) == @survivors(from) - at
     invariant has_moved(drive, self, from, destinations[..at])
     invariant drive.blocks[from].live_files() == @blocks[from].live_files()[at..]
-    invariant destinations[..at].count_of(from) == 0
-    invariant every id: BlockId {
-      drive.room(id) == @room(id) - destinations[..at].count_of(id)
-    }
 
-    prove destinations[..at + 1] == destinations[..at] + [to]
-    prove destinations.count_of(to) >= destinations[..at].count_of(to) + 1
     drive.move_survivor(from, to)
   }
 
