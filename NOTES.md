@@ -1,7 +1,12 @@
 # Notes
 
 ## Open questions
-None.
+- Should every puzzle be winnable? Today any number is dealt, with no check. A search that knew the
+  writes in advance won all 1,000 games that it tried, including the 50 on each level in which a
+  rival scores most. To promise it, we would have to solve all 399,996, and skip any that fail.
+- Should Alt and a digit do nothing? A terminal sends that as Esc and the digit, so today it takes
+  back an unfinished erase and then makes a write, which can't be undone. Ignoring it would also
+  drop both keys whenever a digit arrives within 50 ms of Esc, as it can on a slow connection.
 
 ## Rules that must always hold
 1. Every file that I've written has exactly one current copy on my drive.
