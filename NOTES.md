@@ -1,20 +1,19 @@
 # Notes
 
 ## Open questions
-- Should every puzzle be winnable? Today any number is dealt, with no check. A search that knew the
-  writes in advance won all 1,000 games that it tried, including the 50 on each level in which a
-  rival scores most. To promise it, we would have to solve all 399,996, and skip any that fail.
-- Should Alt and a digit do nothing? A terminal sends that as Esc and the digit, so today it takes
-  back an unfinished erase and then makes a write, which can't be undone. Ignoring it would also
-  drop both keys whenever a digit arrives within 50 ms of Esc, as it can on a slow connection.
+None.
 
 ## Rules that must always hold
-1. Every file that I've written has exactly one current copy on my drive.
-2. Erasing never loses a file.
+1. A drive has exactly one current copy of each file that it has taken and not since seen deleted,
+   and none of any other.
+2. No erase loses a file or brings one back.
 3. Each erase adds exactly one unit of wear, to that block alone, and nothing else adds any.
-4. The automatic players see no more of the future than I do.
-5. All three of us get the same writes, on the same drive, under the same rules.
+4. The automatic players see no more of the future than I do. No rival, guess or warning knows of a
+   delete before the screen shows it.
+5. All three of us get the same writes, and the same deletes at the same point, on the same drive,
+   under the same rules.
 6. A move that's refused changes nothing, and my game ends only when I have no move left.
+7. A drive that's out never changes.
 
 ## Other rules
 - A file is one page.
@@ -23,20 +22,42 @@
 - The player moves an erased block's survivors into other blocks' free pages, so a drive that's too
   full can't reclaim anything.
 - A file's old copy stays alive until the new one is written, so an erase has to move it too.
+- On Print shop and Film studio, a write may arrive with deletes of other files, which the machine
+  and the puzzle number fix. They take effect before anyone chooses a block, with no key, on every
+  drive that's still playing. Until that write is taken, the screen names the files.
+- A deleted file's page goes stale, and it has no copy until it's written again. A drive with no
+  copy is unchanged. A delete frees no page, adds no wear and scores nothing.
+- A drive is judged after the deletes that came with the incoming write, so they can save it. Later
+  ones don't reach a drive that's out, though the guesses beside its pages still follow the history.
 - A block that has a written page may be erased even if none of its pages is stale.
 - An erase doesn't use up a turn, and happens all at once, when its last survivor has a place.
 - A write has to be chosen twice in a row exactly when a block that has a stale page can be erased
-  now, and no block could ever be erased after the write. So there's no warning if the only erases
-  that it rules out are of blocks with nothing stale, which would win no page back. Choosing
-  another block in between, even a full one, or pressing e or Esc, starts the count again.
+  now, and no block could ever be erased after the write if nothing more were deleted. So there's no
+  warning if the only erases that it rules out are of blocks with nothing stale, which would win no
+  page back. Choosing another block in between, even a full one, or pressing e or Esc, starts the
+  count again. On a machine with deletes, the warning admits that one could still make room, and
+  doesn't say "ever".
 - The score is the number of incoming writes taken. Moved pages don't count, and a tie isn't a win,
   for the player or for a rival. The verdict names everyone who shares the best score.
 - When the player's drive dies, the rivals play on with the same writes until theirs do.
 - The history is the last 28 writes, including the incoming one. A game starts with an empty drive
-  and a full history.
-- A file is hot if the history shows it rewritten every 6 writes or sooner, and warm if it's
-  slower. That beat is the average of its gaps, to the nearest write, with a half rounded up. It's
-  cold if it appears less than twice, or has missed two beats.
+  and a full history. A delete is a × in its file's row, in the column of the write that it came
+  with.
+- A life runs from a file's ■ to its next mark, ■ or ×. Its beat is the average of the whole lives
+  in the history, to the nearest write, with a half rounded up. It's hot if that's 6 or less, and
+  warm if it's more. It's cold if it has no whole life, or has missed two beats since its last ■.
+- The number beside a page is the beat less the writes since the file's last ■, and at least 1. A
+  machine with deletes words the beat as "lives about 5 writes", and the others as "about every 5
+  writes".
+- Each machine has at most 16 file names, which are reused.
+- In Print shop, beside a busy log or two, overlapping jobs of different lengths each write three or
+  four files, at separate times, and later delete them together. Names show a file's job.
+- In Film studio, previews come and go in batches, and some are rewritten first. Footage lives far
+  longer than the history shows, but is deleted and replaced during a game.
+- On puzzles 1 to 100 of each of those two, playing as Sorter does and parking cold files in every
+  worn block wins at most 30. Some other way, which uses only what the screen shows, wins at least 50.
+- No puzzle is promised to be winnable.
 - Sorter moves a block of cold files into its first worn-out block only, so that it can be beaten.
 - A finished write or erase can't be undone, and nothing is saved between runs.
+- Alt with a digit is Esc and then that digit.
 - In a terminal that's too small, the game waits, and only Ctrl-C works.
