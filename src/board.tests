@@ -1,4 +1,6 @@
 // A Session runs the view with no terminal.
+import codec
+import sha256 { Sha256 }
 import ./level { Level }
 import ./rules/rival { Rival, turn_keys }
 import ./workload { Puzzle }
@@ -159,9 +161,8 @@ test "in every order of finishing, the verdict names all who came first, and onl
   }
 }
 
-// Returns the screen at the end of a game in which the player's keys copy a rival, apart from how
-// often they park cold files.
-fn ending_after_copying(model: Rival, parks: Int, level: Level, puzzle: Puzzle) -> Text {
+// The keys for a whole game that copies a rival, apart from how often it parks cold files.
+fn keys_copying(model: Rival, parks: Int, level: Level, puzzle: Puzzle) -> Text {
   var (writes, history) = workload.start(level, puzzle)
   var played = Drive.new(), keys = ""
   while not played.is_dead() {
@@ -169,7 +170,11 @@ fn ending_after_copying(model: Rival, parks: Int, level: Level, puzzle: Puzzle) 
     keys.add(turn_keys(model, parks, edit played, history))
   }
 
-  screen_after(keys, puzzle, seconds: 3, level: level)
+  keys
+}
+
+fn ending_after_copying(model: Rival, parks: Int, level: Level, puzzle: Puzzle) -> Text {
+  screen_after(keys_copying(model, parks, level, puzzle), puzzle, seconds: 3, level: level)
 }
 
 // The player can make every move that a rival makes, and it gets them the same score.
@@ -192,4 +197,24 @@ test "on every level, copying Greedy loses, copying Sorter ties, and careful pla
   win = ending_after_copying(:sorter, 6, level, puzzle: 2)
   expect win.contains("\nYou    {careful} written")
   expect win.lines().has("You win! You outlasted both rivals, by {careful - sorter} writes.")
+}
+
+// The hashes were recorded before any machine had deletes.
+test "the first four machines keep every screen of a whole game" {
+  (level, recorded) = each(
+    (Level.weather, "b92141aa4b587022"),
+    (Level.laptop, "2ca304eebc8836a8"),
+    (Level.build, "13463d8ad1dd712e"),
+    (Level.observatory, "1cfd18eed2f19a27"),
+  )
+
+  var play = Play.new(Game.new(level, 2)), session = ui.Session.new((78, 24)), hash = Sha256.new()
+  for key in keys_copying(:sorter, 6, level, puzzle: 2).chars {
+    session.send_keys("{key}")
+    screen = session.render((edit provider) => with ui.View = edit provider { show(edit play) })
+    expect not screen.text().contains("×")
+    hash.add(screen.text())
+  }
+
+  expect play.game.is_over() and codec.hex(hash.digest()[..8]) == recorded
 }
