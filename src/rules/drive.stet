@@ -14,7 +14,7 @@ pub type Wear = Int where 0 <= it <= max_wear
 
 pub const block_ids: List<BlockId> = [0, 1, 2, 3, 4, 5]
 
-// A page that has been written. It goes stale when its file is written somewhere else.
+// A page that has been written. It goes stale when its file is written again, or deleted.
 pub data Page { file: Text, is_live: Bool }
 
 // A block fills in order, so its free pages are the ones that `pages` hasn't reached.
@@ -142,6 +142,19 @@ pub spec fn is_erased(now: Drive, earlier: Drive, id: BlockId, destinations: [Bl
     }
 }
 
+// What deletes do. These files have no copy, and every other is where it was. No page is freed, and
+// nothing is worn or scored.
+pub spec fn has_deleted(now: Drive, earlier: Drive, files: [Text]) -> Bool {
+  has_same_wear(now, earlier)
+    and now.writes == earlier.writes
+    and now.moves == earlier.moves
+    and (every id: BlockId { now.room(id) == earlier.room(id) })
+    and every id: BlockId, file: Text {
+      now.blocks[id].copies(file)
+        == if files.has(file) { 0 } else { earlier.blocks[id].copies(file) }
+    }
+}
+
 pub spec fn Drive.has_move(self) -> Bool {
   any id: BlockId { @room(id) > 0 or @can_erase(id) }
 }
@@ -152,7 +165,7 @@ pub spec fn Drive.can_win_back(self) -> Bool {
 }
 
 // No block that has life left has room for its survivors. From here on, `reclaim` claims to refuse
-// every erase, and `write` claims not to change that.
+// every erase, and `write` claims not to change that. Only a delete can.
 pub spec fn Drive.is_past_erasing(self) -> Bool {
   every id: BlockId {
     @blocks[id].wear == max_wear or @survivors(id) > @total_room() - @room(id)
@@ -259,6 +272,24 @@ fn Drive.store(edit self, file: Str, to: BlockId) {
   }
 
   @blocks[to].pages.push(Page { file, is_live: true })
+}
+
+// Returns the drive after these files are deleted. Their pages go stale.
+pub fn Drive.after_deletes(self, files: [Text]) -> Drive {
+  claim has_deleted(result, self, files)
+  claim every file: Text {
+    result.copies(file) == if files.has(file) { 0 } else { @copies(file) }
+  }
+
+  claim if files.all(file => @copies(file) == 0) { result == self }
+
+  var drive = self
+  for file in files { drive.delete(file) }
+  drive
+}
+
+fn Drive.delete(edit self, file: Str) {
+  for edit block in @blocks { block.mark_stale(file) }
 }
 
 // Says why a block can't be reclaimed, or returns none if it can.
@@ -397,8 +428,9 @@ pub fn Drive.worth_reclaiming(self) -> List<BlockId> {
   block_ids.filter(id => @reclaim_refusal(id) is none and @blocks[id].stale_pages() > 0)
 }
 
-// Returns true if a write would give up the last chance to win back a page. That's for good, since
-// each later write takes a free page and makes at most one survivor stale.
+// Returns true if a write would give up the last chance to win back a page. Unless a file is
+// deleted, that's for good, since each later write takes a free page and makes at most one survivor
+// stale.
 pub fn Drive.is_dead_end(self, file: Str, to: BlockId) -> Bool {
   claim succeeds == (@room(to) > 0)
   claim if succeeds {

@@ -35,6 +35,25 @@ fn drive_with(letters: Str) -> Drive {
   drive
 }
 
+test "a delete leaves a stale page, and frees, wears and scores nothing" {
+  drive = drive_with("abcd|e").after_deletes(["a", "c", "e"])
+  expect drive.picture() == "(a) b (c) d|(e)||||" and drive.writes == 5 and drive.moves == 0
+  expect drive.blocks.all(block => block.wear == 0)
+}
+
+test "a drive with no copy of a deleted file is unchanged" {
+  drive = drive_with("ab").after_deletes(["a"])
+  expect drive.after_deletes(["a", "unseen"]) == drive and drive.after_deletes([]) == drive
+}
+
+test "an erase doesn't bring a deleted file back, but a write does" {
+  var drive = drive_with("ab").after_deletes(["a"])
+  drive.reclaim(0, [1])
+  expect drive.picture() == "|b||||"
+  drive.write("a", 1)
+  expect drive.picture() == "|b a||||"
+}
+
 test "reclaiming moves the survivors in order, and adds one unit of wear" {
   var drive = drive_with("abac|d")
   drive.reclaim(0, [1, 3, 1])
@@ -74,11 +93,15 @@ test "a full drive is dead unless a block has nothing alive" {
   expect not drive_with("aaaa|bbbb|cccc|dddd|eeee|fffa").is_dead()
 }
 
-test "random play runs until the drive is dead, and keeps every file" (seed: u32) {
+test "random play runs until the drive is dead, and keeps just the undeleted files" (seed: u32) {
   var rng = random.new(seed), drive = Drive.new(), written = Set<Text>()
   while not drive.is_dead() {
     id = rng.below(block_count)
-    if rng.below(3) > 0 {
+    if rng.below(8) == 0 {
+      file = "file {rng.below(12)}"
+      drive = drive.after_deletes([file])
+      _ = written.swap_remove(file)
+    } else if rng.below(3) > 0 {
       file = "file {rng.below(12)}"
       drive.write(file, id) catch _ { continue }
       written.add(file)

@@ -35,6 +35,9 @@ pub fn Rival.play(self, start: Drive, history: History) -> Drive uses nothing {
   claim never uses Drive.after_moves except [Drive.reclaim, Rival.destinations]
   claim never uses Drive.new
 
+  // Nor can it delete the incoming file's old copy, to save moving it.
+  claim never uses Drive.after_deletes
+
   // It always finds a legal move.
   claim never panics
   claim terminates
