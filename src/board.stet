@@ -98,7 +98,7 @@ fn show_question(play: Play) {
   file = play.file_in_hand()
   heading = if play.step is :moving(_, _) { "Move" } else { "Write {play.game.drive.writes + 1}" }
   rhythm = if history.forecast(file) is some(forecast) {
-    "{history.heat(file)}, about every {forecast.gap.with_noun("write", "writes")}"
+    "{history.heat(file)}, about every {forecast.beat.with_noun("write", "writes")}"
   } else {
     "cold, no rhythm seen"
   }

@@ -28,7 +28,7 @@ pub type Game {
   // one that's waiting, so it has nothing of the future.
   claim replay(@level, @puzzle, @rounds + 1) is some(run)
     and identical(@workload, run.rest)
-    and @history.files == (run.opening + run.writes).last_items(window)
+    and @history.writes == (run.opening + run.writes).last_items(window)
 
   // Each rival plays once.
   claim @opponents.size == Rival.all.size
@@ -57,8 +57,9 @@ pub type Game {
 // The drive has exactly one current copy of each file among the puzzle's writes that it has taken,
 // and none of any other file.
 spec fn has_its_files(drive: Drive, level: Level, puzzle: Puzzle) -> Bool {
-  replay(level, puzzle, drive.writes) is some(run)
-    and every file: Text { drive.copies(file) == Int(run.writes.has(file)) }
+  replay(level, puzzle, drive.writes) is some(run) and every file: Text {
+    drive.copies(file) == Int(run.writes.any(write => write.file == file))
+  }
 }
 
 pub fn Game.new(level: Level, puzzle: Puzzle) -> Game {

@@ -23,5 +23,9 @@ pub fn run(text: Str, style: Style = Style {}) -> Run { Run { text, style } }
 pub fn timeline(history: History, file: Str, is_in_hand: Bool) -> List<Run> {
   style = heat_style(history.heat(file))
   [run(file.pad_end(name_width), Style { ..style, reverse: is_in_hand }), run(" ")]
-    + history.files.map(name => if name == file { run("■", style) } else { run("·", muted) })
+    + history.writes.map(write => if write.file == file {
+      run("■", style)
+    } else {
+      run("·", muted)
+    })
 }

@@ -104,8 +104,9 @@ test "the player is shown every write that the rivals are given" {
   loop {
     screen = app.screen(edit session)
     play = app.play else panic("a game is under way")
-    expect history_on(screen) == play.game.history.files
-    seen.extend(play.game.history.files)
+    files = play.game.history.writes.map(write => write.file)
+    expect history_on(screen) == files
+    seen.extend(files)
     if play.game.is_over() {
       // No file's row went untried.
       expect seen == Set.of(play.game.level.files())

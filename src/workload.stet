@@ -1,7 +1,7 @@
 // The source of the writes. It's the only thing that knows the future.
 import random
 import ./level { Job, Level, Schedule }
-import ./rules/history { History, window }
+import ./rules/history { History, Write, window }
 
 pub const last_puzzle = 99_999
 
@@ -25,8 +25,8 @@ fn Timer.next_run(self, writes: Int) -> Int? {
 pub type Workload {
   rng: random.Rng,
   timers: List<Timer>,
-  // The files that the running job has yet to write.
-  pending: List<Text> = [],
+  // The writes that the running job has yet to make.
+  pending: List<Write> = [],
   // The number of writes so far, which decides whether it's day or night.
   writes: Int = 0,
   // The jobs' own time, in ticks. It jumps ahead when nothing is due.
@@ -35,7 +35,7 @@ pub type Workload {
 
 // Returns a workload that has been running for a while, so that even the first write has a history.
 pub fn start(level: Level, puzzle: Puzzle) -> (Workload, History) {
-  claim result.1.files.size == window
+  claim result.1.writes.size == window
 
   var workload = Workload { rng: random.stream(puzzle, Int(level)), timers: [] }
   for job in level.jobs() {
@@ -53,8 +53,7 @@ pub fn start(level: Level, puzzle: Puzzle) -> (Workload, History) {
   (workload, history)
 }
 
-// Returns the name of the next file to be written.
-pub fn Workload.next(edit self) -> Text {
+pub fn Workload.next(edit self) -> Write {
   if @pending.is_empty() { @run_next_job() }
   @writes += 1
   @pending.remove(0)
@@ -66,7 +65,7 @@ fn Workload.run_next_job(edit self) {
 
   edit timer = @timers[first]
   @now = max(@now, timer.due else panic("every level has a job that always runs"))
-  @pending = timer.job.files
+  @pending = timer.job.files.map(file => Write { file })
   timer.due = if period(timer.job.schedule) is some(ticks) {
     @now + @rng.between(ticks - ticks / 4, ticks + ticks / 4)
   } else {
@@ -93,9 +92,9 @@ fn is_on_shift(schedule: Schedule, writes: Int) -> Bool {
 // A puzzle as it would run with nobody playing, which is what a game's claims compare it with.
 pub spec data Replay {
   // The history from before the first write.
-  opening: List<Text>,
+  opening: List<Write>,
   // The puzzle's first writes, in order.
-  writes: List<Text>,
+  writes: List<Write>,
   // The workload that's left after them.
   rest: Workload,
 }
@@ -108,18 +107,18 @@ pub spec fn replay(level: Level, puzzle: Puzzle, count: Int) -> Replay? {
 
   if count <= 0 {
     (rest, history) = try replay_start(level, puzzle)
-    return Replay { opening: history.files, writes: [], rest }
+    return Replay { opening: history.writes, writes: [], rest }
   }
 
   earlier = try replay(level, puzzle, count - 1)
-  (file, rest) = try replay_next(earlier.rest)
-  Replay { ..earlier, writes: earlier.writes + [file], rest }
+  (write, rest) = try replay_next(earlier.rest)
+  Replay { ..earlier, writes: earlier.writes + [write], rest }
 }
 
 // A recursive spec can only call code whose result is optional, and that edits no argument.
 fn replay_start(level: Level, puzzle: Puzzle) -> (Workload, History)? { start(level, puzzle) }
 
-fn replay_next(take workload: Workload) -> (Text, Workload)? {
-  file = workload.next()
-  (file, workload)
+fn replay_next(take workload: Workload) -> (Write, Workload)? {
+  write = workload.next()
+  (write, workload)
 }

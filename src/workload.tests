@@ -1,6 +1,6 @@
 pub fn first_writes(level: Level, puzzle: Puzzle, count: Size) -> List<Text> {
   var workload = start(level, puzzle).0
-  List.filled_by(count, _ => workload.next())
+  List.filled_by(count, _ => workload.next().file)
 }
 
 test "a puzzle number decides the writes" {

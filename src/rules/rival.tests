@@ -1,9 +1,11 @@
+import ./history { Write }
+
 // Plays one turn for each letter, which is the name of the incoming file.
 fn drive_after(rival: Rival, past: Str, letters: Str) -> Drive {
-  var history = History.new("."), drive = Drive.new()
-  for letter in past.chars { history.record("{letter}") }
+  var history = History.new(Write { file: "." }), drive = Drive.new()
+  for letter in past.chars { history.record(Write { file: "{letter}" }) }
   for letter in letters.chars {
-    history.record("{letter}")
+    history.record(Write { file: "{letter}" })
     drive = rival.play(drive, history)
   }
 
