@@ -1,7 +1,8 @@
-// One game: the player and the rivals each have a drive, and all of them get the same writes.
+// One game: the player and the rivals each have a drive, and all of them get the same writes and
+// deletes.
 import ./level { Level }
 import ./rules/drive { BlockId, Drive, has_same_wear, is_erased }
-import ./rules/history { History, window }
+import ./rules/history { History, Write, window }
 import ./rules/rival { Rival }
 import ./workload { Puzzle, Workload, replay }
 
@@ -24,8 +25,8 @@ pub type Game {
   pub readonly drive: Drive,
   pub readonly opponents: List<Opponent>,
 }
-  // The incoming writes are the puzzle's, in order and with none dropped. The history ends with the
-  // one that's waiting, so it has nothing of the future.
+  // The incoming writes and their deletes are the puzzle's, in order and with none dropped. The
+  // history ends with the write that's waiting, so it has nothing of the future.
   claim replay(@level, @puzzle, @rounds + 1) is some(run)
     and identical(@workload, run.rest)
     and @history.writes == (run.opening + run.writes).last_items(window)
@@ -50,15 +51,31 @@ pub type Game {
       and if @rounds == old @rounds {
         @opponents == old @opponents
       } else {
-        @rounds == old @rounds + 1 and have_taken_turns(@opponents, old @opponents, old @history)
+        @rounds == old @rounds + 1
+          and have_taken_turns(@opponents, old @opponents, old @history, @history.just_deleted())
       }
   }
 
-// The drive has exactly one current copy of each file among the puzzle's writes that it has taken,
-// and none of any other file.
+  // A drive that's out never changes.
+  claim every method {
+    (@drive == old @drive or not (old @drive).is_dead()) and every at, opponent in old @opponents {
+      @opponents[at].drive == opponent.drive or not opponent.drive.is_dead()
+    }
+  }
+
+// The drive has exactly one current copy of each file among the puzzle's writes that it has taken
+// and not since seen deleted, and none of any other. Even if it's out, the last deletes that it saw
+// came with the first write that it hasn't taken.
 spec fn has_its_files(drive: Drive, level: Level, puzzle: Puzzle) -> Bool {
-  replay(level, puzzle, drive.writes) is some(run) and every file: Text {
-    drive.copies(file) == Int(run.writes.any(write => write.file == file))
+  replay(level, puzzle, drive.writes + 1) is some(run)
+    and every file: Text { drive.copies(file) == Int(is_kept(file, run.writes)) }
+}
+
+// The file was written before the last of these writes, and no later one came with its delete.
+spec fn is_kept(file: Str, writes: [Write]) -> Bool {
+  any at in 0..writes.size - 1 {
+    writes[at].file == file
+      and every later in at + 1..writes.size { not writes[later].deletes.has(file) }
   }
 }
 
@@ -75,49 +92,73 @@ pub fn Game.new(level: Level, puzzle: Puzzle) -> Game {
 }
 
 // Writes the incoming file to a block of the player's drive, and lets the rivals take their turns.
+// Then the next write arrives, with its deletes. A drive may be dead in between, but nothing looks
+// at it until they have had the chance to save it.
 pub fn Game.place(edit self, block: BlockId) {
   // The rivals' moves follow from what the player was shown. The workload has no say in them.
-  claim if succeeds { have_taken_turns(@opponents, old @opponents, old @history) }
-  claim if succeeds { @drive.copies((old @history).incoming()) == 1 }
+  claim if succeeds {
+    have_taken_turns(@opponents, old @opponents, old @history, @history.just_deleted())
+  }
+
+  claim if succeeds {
+    @drive.copies((old @history).incoming())
+      == Int(not @history.just_deleted().has((old @history).incoming()))
+  }
+
   claim succeeds == (old @drive.room(block) > 0)
   claim if succeeds {
-    @drive == (old @drive).after_write((old @history).incoming(), block)
-      and @rounds == old @rounds + 1
+    written = (old @drive).after_write((old @history).incoming(), block)
+    @drive == written.after_deletes(@history.just_deleted()) and @rounds == old @rounds + 1
   }
 
   claim has_same_wear(@drive, old @drive)
   claim if fails { identical(self, old self) }
 
   @drive.write(@history.incoming(), block)
-  @opponents = after_turns(@opponents, @history)
+  next = @workload.next()
+  @drive.delete(next.deletes)
+  @opponents = after_turns(@opponents, @history, next.deletes)
   @rounds += 1
-  @history.record(@workload.next())
+  @history.record(next)
 }
 
 // Gives the next write to the rivals alone, to see how long they last once the player is out.
 pub fn Game.play_on(edit self) {
   proved require @drive.is_dead()
 
-  claim have_taken_turns(@opponents, old @opponents, old @history)
+  claim have_taken_turns(@opponents, old @opponents, old @history, @history.just_deleted())
   claim @drive == old @drive and @rounds == old @rounds + 1
 
-  @opponents = after_turns(@opponents, @history)
+  next = @workload.next()
+  @opponents = after_turns(@opponents, @history, next.deletes)
   @rounds += 1
-  @history.record(@workload.next())
+  @history.record(next)
 }
 
-// Each rival has made the move that it makes from its own drive and this history alone.
-spec fn have_taken_turns(now: [Opponent], earlier: [Opponent], history: History) -> Bool {
+// Each rival who was still playing has made the move that it makes from its own drive and this
+// history alone, and has only then had the next write's deletes.
+spec fn have_taken_turns(
+  now: [Opponent],
+  earlier: [Opponent],
+  history: History,
+  deletes: [Text],
+) -> Bool {
   now.size == earlier.size and every at, opponent in earlier {
     now[at].rival == opponent.rival
-      and now[at].drive == opponent.rival.play(opponent.drive, history)
+      and if opponent.drive.is_dead() {
+        now[at].drive == opponent.drive
+      } else {
+        now[at].drive == opponent.rival.play(opponent.drive, history).after_deletes(deletes)
+      }
   }
 }
 
-fn after_turns(opponents: [Opponent], history: History) -> List<Opponent> uses nothing {
-  opponents.map(opponent => Opponent {
-    ..opponent,
-    drive: opponent.rival.play(opponent.drive, history),
+fn after_turns(opponents: [Opponent], history: History, next_deletes: [Text]) -> List<Opponent>
+    uses nothing {
+  opponents.map(opponent => {
+    if opponent.drive.is_dead() { return opponent }  // No delete may bring it back.
+    played = opponent.rival.play(opponent.drive, history)
+    Opponent { ..opponent, drive: played.after_deletes(next_deletes) }
   })
 }
 

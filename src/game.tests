@@ -147,3 +147,74 @@ pub fn finished_game(player: Int, greedy: Int, sorter: Int) -> Game {
     ],
   }
 }
+
+// A game that begins with these writes. Each word is one, and "x-ab" is a write of x that comes
+// with deletes of a and b. `name` gives the file that a letter stands for.
+pub fn scripted_game(level: Level, script: Str, name: fn(Char) -> Text) -> Game {
+  writes = script.words().map(word => {
+    letters = word.char_list()
+    Write {
+      file: name(letters[0]),
+      deletes: letters[1..].filter(letter => letter != '-').map(name),
+    }
+  })
+
+  var history = History.new(Write { file: "" })
+  for _ in 1..window { history.record(Write { file: "" }) }
+  history.record(writes[0])
+  Game { ..Game.new(level, 1), workload: workload.scripted(level, writes[1..]), history }
+}
+
+fn game_of(script: Str) -> Game { scripted_game(:weather, script, letter => "{letter}") }
+
+fn Game.drives(self) -> List<Drive> { [@drive] + @opponents.map(opponent => opponent.drive) }
+
+test "deletes reach all three drives as their write arrives, and no sooner" {
+  var game = game_of("a b c d x-abc")
+  for _ in 0..3 { game.place(0) }
+  expect game.drives().all(drive => live_files(drive) == ["a", "b", "c"])
+  game.place(0)
+  expect game.drives().all(drive => live_files(drive) == ["d"] and drive.writes == 4)
+}
+
+test "a file that no drive has can be deleted, and each later write makes one copy" {
+  var game = game_of("b c-a a b c-a a b")
+  for live in ["b", "bc", "abc", "bc", "bc", "abc"] {
+    game.place_anywhere()
+    expect game.drives().all(drive => live_files(drive).join("") == live)
+  }
+}
+
+// Neither rival can erase anything after these 24 writes, since every page is alive.
+const all_alive = "a b c d e f g h i j k l m n o p q r s t u v w x"
+
+test "the incoming write's deletes can save any of the three drives" {
+  var game = game_of("{all_alive} y-abcd")
+  for _ in 0..24 { game.place_anywhere() }
+  expect game.drives().all(drive => drive.free_pages() == 0 and not drive.is_dead())
+
+  game.reclaim(0, [])
+  game.place(0)
+  expect game.drives().all(drive => drive.writes == 25)
+}
+
+test "a later delete doesn't reach a drive that's out, whoever plays on" {
+  // The rivals put a, b, c and d in one block, and the player spreads them out.
+  for (saving, written) in [("abcd", [24, 25, 25]), ("agms", [25, 24, 24])] {
+    var game = game_of("{all_alive} y-{saving} z-efghijkl")
+    for round in 0..24 { game.place(round % 6) }
+    earlier = game.drives()
+    if game.drive.is_dead() {
+      game.play_on()
+    } else {
+      game.reclaim(0, [])
+      game.place(0)
+    }
+
+    expect game.drives().map(drive => drive.writes) == written
+    for at, drive in game.drives() {
+      expect (drive == earlier[at]) == (drive.writes == 24)
+      expect live_files(drive).has("e") == (drive.writes == 24)
+    }
+  }
+}

@@ -48,8 +48,8 @@ spec fn has_chosen(now: Play, earlier: Play, block: BlockId) -> Bool fails Refus
   }
 }
 
-// A write that gives up the last chance to win back a page has to be chosen twice in a row. Any
-// other is made at once.
+// A write that gives up the last chance to win back a page, if nothing more is deleted, has to be
+// chosen twice in a row. Any other is made at once, and is followed by the next write's deletes.
 spec fn has_written_or_warned(now: Play, earlier: Play, block: BlockId) -> Bool fails Refusal {
   written = earlier.game.drive.after_write(earlier.game.history.incoming(), block)
   if earlier.game.drive.can_win_back()
@@ -58,7 +58,7 @@ spec fn has_written_or_warned(now: Play, earlier: Play, block: BlockId) -> Bool 
     now.step == :warned(block) and identical(now.game, earlier.game)
   } else {
     now.step is :placing
-      and now.game.drive == written
+      and now.game.drive == written.after_deletes(now.game.history.just_deleted())
       and now.game.rounds == earlier.game.rounds + 1
   }
 }
@@ -154,8 +154,13 @@ pub fn Play.choose(edit self, block: BlockId) {
       and if old @step is :warned(_) { @step is :placing } else { @step == old @step }
   }
 
-  // Whatever the step, no file is lost, and a block gains wear only by being emptied.
-  claim every file: Text { @game.drive.copies(file) >= old @game.drive.copies(file) }
+  // Whatever the step, no file is lost unless its delete has just arrived, and a block gains wear
+  // only by being emptied.
+  claim every file: Text {
+    @game.drive.copies(file) >= old @game.drive.copies(file)
+      or (@game.rounds > old @game.rounds and @game.history.just_deleted().has(file))
+  }
+
   claim every id: BlockId {
     @game.drive.blocks[id].wear
       == old @game.drive.blocks[id].wear + Int(@game.drive.room(id) > old @game.drive.room(id))

@@ -39,3 +39,8 @@ test "no file is written three times running" (level: Level, puzzle: Puzzle) {
     expect writes[at] != writes[at - 1] or writes[at] != writes[at - 2]
   }
 }
+
+// A workload that makes these writes, and then goes on as the level's first puzzle does.
+pub fn scripted(level: Level, writes: [Write]) -> Workload {
+  Workload { ..start(level, 1).0, pending: writes }
+}

@@ -274,22 +274,25 @@ fn Drive.store(edit self, file: Str, to: BlockId) {
   @blocks[to].pages.push(Page { file, is_live: true })
 }
 
-// Returns the drive after these files are deleted. Their pages go stale.
-pub fn Drive.after_deletes(self, files: [Text]) -> Drive {
-  claim has_deleted(result, self, files)
+// Deletes files. The page of any that the drive has goes stale.
+pub fn Drive.delete(edit self, files: [Text]) {
+  claim has_deleted(self, old self, files)
   claim every file: Text {
-    result.copies(file) == if files.has(file) { 0 } else { @copies(file) }
+    @copies(file) == if files.has(file) { 0 } else { old @copies(file) }
   }
 
-  claim if files.all(file => @copies(file) == 0) { result == self }
+  claim if every file in files { old @copies(file) == 0 } { self == old self }
 
-  var drive = self
-  for file in files { drive.delete(file) }
-  drive
+  for file in files {
+    for edit block in @blocks { block.mark_stale(file) }
+  }
 }
 
-fn Drive.delete(edit self, file: Str) {
-  for edit block in @blocks { block.mark_stale(file) }
+// Returns the drive as it would be after some deletes.
+pub fn Drive.after_deletes(self, files: [Text]) -> Drive {
+  var drive = self
+  drive.delete(files)
+  drive
 }
 
 // Says why a block can't be reclaimed, or returns none if it can.

@@ -99,7 +99,7 @@ test "random play runs until the drive is dead, and keeps just the undeleted fil
     id = rng.below(block_count)
     if rng.below(8) == 0 {
       file = "file {rng.below(12)}"
-      drive = drive.after_deletes([file])
+      drive.delete([file])
       _ = written.swap_remove(file)
     } else if rng.below(3) > 0 {
       file = "file {rng.below(12)}"

@@ -36,7 +36,7 @@ pub fn Rival.play(self, start: Drive, history: History) -> Drive uses nothing {
   claim never uses Drive.new
 
   // Nor can it delete the incoming file's old copy, to save moving it.
-  claim never uses Drive.after_deletes
+  claim never uses Drive.delete
 
   // It always finds a legal move.
   claim never panics
