@@ -26,6 +26,7 @@ pub fn show(edit play: Play) {
 
   ui.row(() => for id in block_ids { show_block(play, shown, id) })
   if is_out { show_ending(play.game) } else { show_question(play) }
+  show_deletes(play.game.history.just_deleted())
   ui.spacer()
   show_history(play.game, play.file_in_hand())
   ui.spacer()
@@ -121,6 +122,10 @@ fn question(play: Play) -> Text {
     :choosing_erase => "Erase which block?"
     :moving(from, _) => "It's still alive in block {from + 1}. Move it to which block?"
   }
+}
+
+fn show_deletes(files: [Text]) {
+  if not files.is_empty() { ui.label("Just deleted: {files.join(", ")}", style: strong) }
 }
 
 fn show_ending(game: Game) {

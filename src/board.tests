@@ -7,7 +7,11 @@ import ./workload { Puzzle }
 
 // Returns the text on the screen after these keys are typed, and then some time has passed.
 fn screen_after(keys: Str, puzzle: Puzzle = 1, seconds: Size = 0, level: Level = :weather) -> Text {
-  var play = Play.new(Game.new(level, puzzle)), session = ui.Session.new((78, 24))
+  screen_of(Game.new(level, puzzle), keys, seconds)
+}
+
+fn screen_of(take game: Game, keys: Str, seconds: Size) -> Text {
+  var play = Play.new(game), session = ui.Session.new((78, 24))
   session.send_keys(keys, uses_alt: false)
   for _ in 0..10 * seconds {
     _ = session.render((edit provider) => with ui.View = edit provider { show(edit play) })
@@ -217,4 +221,74 @@ test "the first four machines keep every screen of a whole game" {
   }
 
   expect play.game.is_over() and codec.hex(hash.digest()[..8]) == recorded
+}
+
+// The screen after these keys, in a game whose writes are a script for `game.scripted_game`. The
+// letters from a on stand for the level's files in order, x for its last, and a dot for some other.
+fn scripted_screen(level: Level, script: Str, keys: Str, seconds: Size = 0) -> Text {
+  files = level.files()
+  scripted = game.scripted_game(level, script, letter => match letter {
+    '.' => "other"
+    'x' => files[files.size - 1]
+    else => files[Int(letter) - Int('a')]
+  })
+
+  screen_of(scripted, keys, seconds)
+}
+
+const three_deleted = "a b c d x-abc e"
+
+test "deletes show in the drives, the history and a line of their own before any key" {
+  expect scripted_screen(:weather, three_deleted, "1111").lines()
+    == """
+      ERASE BY THE BLOCK                                   Weather station, puzzle 1
+      ╭ 1 ♥♥♥ ────╮╭ 2 ♥♥♥ ────╮╭ 3 ♥♥♥ ────╮╭ 4 ♥♥♥ ────╮╭ 5 ♥♥♥ ────╮╭ 6 ♥♥♥ ────╮
+      │░░░░░░░░░░░││           ││           ││           ││           ││           │
+      │░░░░░░░░░░░││           ││           ││           ││           ││           │
+      │░░░░░░░░░░░││           ││           ││           ││           ││           │
+      │boot.img  -││           ││           ││           ││           ││           │
+      ╰───────────╯╰───────────╯╰───────────╯╰───────────╯╰───────────╯╰───────────╯
+      Write 5   gps.db   ···························■  cold, no rhythm seen
+      Write it to which block?
+      Just deleted: wind.log, temp.log, rain.log
+      The last 28 writes, with the newest at the right
+      wind.log ·······················■···×    98.zip   ····························
+      temp.log ························■··×    99.zip   ····························
+      rain.log ·························■·×    ui.ttf   ····························
+      boot.img ··························■·    mast.cfg ····························
+      site.map ····························    gps.db   ···························■
+      logo.png ····························
+      help.txt ····························
+      cert.pem ····························
+
+      You     4 written  0 moved  ░░░■♥3  ····♥3  ····♥3  ····♥3  ····♥3  ····♥3
+      Greedy  4 written  0 moved  ░░░■♥3  ····♥3  ····♥3  ····♥3  ····♥3  ····♥3
+      Sorter  4 written  0 moved  ░░░■♥3  ····♥3  ····♥3  ····♥3  ····♥3  ····♥3
+      1-6 write there   e erase a block   ? help   q menu
+      """.lines()
+}
+
+test "a delete frees no page until its block is erased, and is named until its write is taken" {
+  waiting = scripted_screen(:weather, three_deleted, "1111")
+  expect scripted_screen(:weather, three_deleted, "1111e1\x1b") == waiting
+  expect scripted_screen(:weather, three_deleted, "11111").contains("Block 1 is full.")
+
+  erased = scripted_screen(:weather, three_deleted, "1111e12")
+  expect erased.contains("│           ││boot.img  -││           │")
+  expect erased.contains("You     4 written  1 moved  ····♥2  ■···♥3  ····♥3")
+  expect erased.contains("Write 5   gps.db")
+
+  for keys in ["1", "e", "e1", "e12"] {
+    screen = scripted_screen(:weather, three_deleted, "1111{keys}")
+    expect screen.lines().has("Just deleted: wind.log, temp.log, rain.log")
+  }
+
+  expect not scripted_screen(:weather, three_deleted, "11112").contains("deleted")
+}
+
+test "the delete of a file from before the game shows, and changes no drive" {
+  deleted = scripted_screen(:weather, "a | b c-a", "1").lines()
+  kept = scripted_screen(:weather, "a | b c", "1").lines()
+  expect deleted.any(line => line.starts_with("wind.log ·························■·×"))
+  expect deleted[..7] == kept[..7] and deleted[20..] == kept[20..]
 }

@@ -148,21 +148,22 @@ pub fn finished_game(player: Int, greedy: Int, sorter: Int) -> Game {
   }
 }
 
-// A game that begins with these writes. Each word is one, and "x-ab" is a write of x that comes
-// with deletes of a and b. `name` gives the file that a letter stands for.
+// A game whose writes are the words of a script. "x-ab" is a write of x that comes with deletes of
+// a and b, and `name` gives each letter's file. Any words before a bar are history from before the
+// game began.
 pub fn scripted_game(level: Level, script: Str, name: fn(Char) -> Text) -> Game {
-  writes = script.words().map(word => {
-    letters = word.char_list()
-    Write {
-      file: name(letters[0]),
-      deletes: letters[1..].filter(letter => letter != '-').map(name),
-    }
+  writes = script.replace("|", "").words().map(word => {
+    files = word.replace("-", "").char_list().map(name)
+    Write { file: files[0], deletes: files[1..] }
   })
 
+  first = script.words().list().find("|") else 0
   var history = History.new(Write { file: "" })
-  for _ in 1..window { history.record(Write { file: "" }) }
-  history.record(writes[0])
-  Game { ..Game.new(level, 1), workload: workload.scripted(level, writes[1..]), history }
+  for write in List.filled(window, Write { file: "" }) + writes[..first + 1] {
+    history.record(write)
+  }
+
+  Game { ..Game.new(level, 1), workload: workload.scripted(level, writes[first + 1..]), history }
 }
 
 fn game_of(script: Str) -> Game { scripted_game(:weather, script, letter => "{letter}") }
@@ -178,7 +179,7 @@ test "deletes reach all three drives as their write arrives, and no sooner" {
 }
 
 test "a file that no drive has can be deleted, and each later write makes one copy" {
-  var game = game_of("b c-a a b c-a a b")
+  var game = game_of("a | b c-a a b c-a a b")
   for live in ["b", "bc", "abc", "bc", "bc", "abc"] {
     game.place_anywhere()
     expect game.drives().all(drive => live_files(drive).join("") == live)

@@ -1,6 +1,6 @@
 // The styles and small pictures that the screens share.
 import extra/tui { Run, Style }
-import ./rules/history { Heat, History }
+import ./rules/history { Heat, History, Write }
 
 pub const strong = Style { bold: true }
 pub const muted = Style { dim: true }
@@ -23,9 +23,10 @@ pub fn run(text: Str, style: Style = Style {}) -> Run { Run { text, style } }
 pub fn timeline(history: History, file: Str, is_in_hand: Bool) -> List<Run> {
   style = heat_style(history.heat(file))
   [run(file.pad_end(name_width), Style { ..style, reverse: is_in_hand }), run(" ")]
-    + history.writes.map(write => if write.file == file {
-      run("■", style)
-    } else {
-      run("·", muted)
-    })
+    + history.writes.map(write => mark(write, file, style))
+}
+
+fn mark(write: Write, file: Str, style: Style) -> Run {
+  if write.file == file { return run("■", style) }
+  if write.deletes.has(file) { run("×", strong) } else { run("·", muted) }
 }
