@@ -169,9 +169,11 @@ test "in every order of finishing, the verdict names all who came first, and onl
 fn keys_copying(model: Rival, parks: Int, level: Level, puzzle: Puzzle) -> Text {
   var (writes, history) = workload.start(level, puzzle)
   var played = Drive.new(), keys = ""
+  history.record(writes.next())
   while not played.is_dead() {
-    history.record(writes.next())
     keys.add(turn_keys(model, parks, edit played, history))
+    history.record(writes.next())
+    played.delete(history.just_deleted())
   }
 
   keys
@@ -182,7 +184,7 @@ fn ending_after_copying(model: Rival, parks: Int, level: Level, puzzle: Puzzle) 
 }
 
 // The player can make every move that a rival makes, and it gets them the same score.
-test "on every level, copying Greedy loses, copying Sorter ties, and careful play wins" {
+test "with no deletes, copying Greedy loses, copying Sorter ties, and careful play wins" {
   (level, greedy, sorter, careful) = each(
     (Level.weather, 59, 72, 80),
     (Level.laptop, 67, 84, 88),

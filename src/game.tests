@@ -57,18 +57,29 @@ data Scores { greedy: Int, sorter: Int, careful: Int }
 fn scores(level: Level, puzzle: Puzzle) -> Scores {
   var (writes, history) = workload.start(level, puzzle)
   var greedy = Drive.new(), sorter = Drive.new(), careful = Drive.new()
+  history.record(writes.next())
   while not (greedy.is_dead() and sorter.is_dead() and careful.is_dead()) {
-    history.record(writes.next())
-    greedy = Rival.greedy.play(greedy, history)
-    sorter = Rival.sorter.play(sorter, history)
-    careful = rival.play_carefully(careful, history)
+    next = writes.next()
+    if not greedy.is_dead() {
+      greedy = Rival.greedy.play(greedy, history).after_deletes(next.deletes)
+    }
+
+    if not sorter.is_dead() {
+      sorter = Rival.sorter.play(sorter, history).after_deletes(next.deletes)
+    }
+
+    if not careful.is_dead() {
+      careful = rival.play_carefully(careful, history).after_deletes(next.deletes)
+    }
+
+    history.record(next)
   }
 
   Scores { greedy: greedy.writes, sorter: sorter.writes, careful: careful.writes }
 }
 
-test "on every level, sorting pays, and careful play can beat both rivals" {
-  level = each(Level.all)
+test "with no deletes, sorting pays, and careful play can beat both rivals" {
+  level = each(Level.weather, :laptop, :build, :observatory)
   games = List.filled_by(30, index => scores(level, index + 1))
   expect games.count(game => game.sorter > game.greedy) >= 24
 

@@ -5,12 +5,29 @@ pub table Level | title: Str        | summary: Str {
   laptop        | "Laptop"          | "Some files are always saved together."
   build         | "Build server"    | "Every job keeps a beat of its own."
   observatory   | "Observatory"     | "The busy files change between day and night."
+  print_shop    | "Print shop"      | "Each job's files are deleted together."
 }
 
 // When a job runs. A period is the usual number of ticks from one run to the next.
-pub type Schedule = once | always(period: Int) | by_day(period: Int) | by_night(period: Int)
+pub type Schedule =
+  | once
+  | always(period: Int)
+  | by_day(period: Int)
+  | by_night(period: Int)
+  | batch(Batch)
 
-// Each time that a job runs, it writes all of its files in order.
+// A batch writes one of its files each time that it runs. After the last, it deletes them all
+// together, and then starts again. These are the usual numbers of ticks between those steps.
+pub data Batch {
+  // From one write to the next.
+  pace: Int,
+  // From the last write to the deletes.
+  hold: Int,
+  // From the deletes to the first write.
+  pause: Int,
+}
+
+// A job writes its files in order. Unless it's a batch, it writes them all each time that it runs.
 pub data Job { schedule: Schedule, files: List<Text> }
 
 fn job(schedule: Schedule, names: Str) -> Job {
@@ -43,16 +60,24 @@ fn routine_jobs(level: Level) -> List<Job> {
       job(:by_night(5), "star.raw"),
       job(:by_night(7), "moon.raw"),
     ]
+    :print_shop => [
+      job(:always(5), "ink.log"),
+      job(:batch(Batch { pace: 3, hold: 4, pause: 3 }), "card.doc card.ps card.pdf"),
+      job(:batch(Batch { pace: 4, hold: 10, pause: 6 }), "menu.doc menu.jpg menu.ps menu.pdf"),
+      job(:batch(Batch { pace: 4, hold: 17, pause: 6 }), "sign.doc sign.jpg sign.ps sign.pdf"),
+      job(:batch(Batch { pace: 4, hold: 24, pause: 6 }), "book.doc book.jpg book.ps book.pdf"),
+    ]
   }
 }
 
-// The files that are written once each, at separate times. They fill at least two blocks, which
-// leaves a player room to do better than Sorter, who only parks one block of them.
+// The files that are written once each, at separate times. Where there are any, they fill at least
+// two blocks, which leaves a player room to do better than Sorter, who only parks one block.
 table keepsakes(level: Level) -> Str {
   :weather     => "boot.img site.map logo.png help.txt cert.pem 98.zip 99.zip ui.ttf mast.cfg gps.db"
   :laptop      => "cat.jpg dog.jpg song.mp3 film.mkv tax.pdf cv.doc game.exe map.svg"
   :build       => "cc.exe make.exe libc.a stdio.h LICENSE v1.tar v2.tar key.pem"
   :observatory => "m1.jpg m31.jpg m42.jpg m57.jpg sky.map lens.cal os.img rota.txt ngc.db ui.ttf"
+  :print_shop  => ""
 }
 
 pub fn Level.jobs(self) -> List<Job> {

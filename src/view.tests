@@ -3,6 +3,7 @@ import random
 import ./game { Game }
 import ./play { Play }
 import ./rules/drive { Drive }
+import ./rules/history { Write }
 import ./workload
 
 // Starts puzzle 1 of the first level, and fills the drive without erasing.
@@ -23,6 +24,7 @@ test "the menu starts the chosen level and puzzle" {
   expect screen_after("").contains("4  Observatory")
   expect screen_after("nn2").contains("Laptop, puzzle 3")
   expect screen_after("nn2").contains("You     0 written")
+  expect screen_after("5").contains("Print shop, puzzle 1")
 }
 
 test "the last puzzle is followed by the first" {
@@ -78,24 +80,25 @@ test "any keys are safe, and nothing is cut off" (puzzle: workload.Puzzle, seed:
 }
 
 // Works out the recent writes from the rows under the board, as a player would. A write that no
-// row marks comes out as an empty name.
-fn history_on(screen: Str) -> List<Text> {
+// row marks comes out with an empty name.
+fn history_on(screen: Str) -> List<Write> {
   lines = screen.lines()
   heading = lines.find_where(line => line.starts_with("The last 28 writes")) else panic("{screen}")
   scores = lines.find_where(line => line.starts_with("You  ")) else panic("{screen}")
-  var files = List.filled(28, Text(""))
+  var files = List.filled(28, Text("")), deletes = List.filled(28, List<Text>())
   for line in lines[heading + 1..scores] {
     for row in line.words().list().chunks(2) {
       for at, mark in row[1].char_list() {
         if mark == '■' { files[at].add(row[0]) }
+        if mark == '×' { deletes[at].push(row[0]) }
       }
     }
   }
 
-  files
+  List.filled_by(28, at => Write { file: files[at], deletes: deletes[at] })
 }
 
-test "the player is shown every write that the rivals are given" {
+test "the player is shown every write and delete that the rivals are given" {
   puzzle = each(1, 2, 99_999)
   var app = App { puzzle }, session = ui.Session.new((78, 24)), rng = random.new(puzzle)
   app.start(each(Level.all))
@@ -104,9 +107,12 @@ test "the player is shown every write that the rivals are given" {
   loop {
     screen = app.screen(edit session)
     play = app.play else panic("a game is under way")
-    files = play.game.history.writes.map(write => write.file)
-    expect history_on(screen) == files
-    seen.extend(files)
+    history = play.game.history
+    expect history_on(screen) == history.writes
+    seen.extend(history.writes.map(write => write.file))
+
+    named = screen.lines()[9].trim_prefix("Just deleted: ").replace(",", "")
+    expect named.words().map(file => copy file) == history.just_deleted()
     if play.game.is_over() {
       // No file's row went untried.
       expect seen == Set.of(play.game.level.files())

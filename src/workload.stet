@@ -15,11 +15,41 @@ const settling_time = 24
 const shift_length = 36
 
 // `due` is none for a job that isn't going to run.
-type Timer { job: Job, due: Int? }
+type Timer {
+  job: Job,
+  due: Int? = none,
+  // The number of writes that a batch has made since it last deleted its files.
+  written: Size = 0,
+}
+
+// A batch that has made all of its writes is due to delete its files, and not to run.
+fn Timer.is_finished(self) -> Bool { @written == @job.files.size }
 
 // A job that's off its shift waits, however late that makes it.
 fn Timer.next_run(self, writes: Int) -> Int? {
-  if is_on_shift(@job.schedule, writes) { @due } else { none }
+  if is_on_shift(@job.schedule, writes) and not @is_finished() { @due } else { none }
+}
+
+// The usual number of ticks from a job's last step to its next.
+fn Timer.period(self) -> Int? {
+  match @job.schedule {
+    :once => none
+    :always(ticks) | :by_day(ticks) | :by_night(ticks) => ticks
+    :batch(batch) if @written == 0 => batch.pause
+    :batch(batch) if @is_finished() => batch.hold
+    :batch(batch) => batch.pace
+  }
+}
+
+fn Timer.restart(edit self, now: Int, edit rng: random.Rng) {
+  @due = @period().map(ticks => now + rng.between(ticks - ticks / 4, ticks + ticks / 4))
+}
+
+// Returns the files that this run writes.
+fn Timer.run(edit self) -> List<Text> {
+  if @job.schedule is not :batch(_) { return @job.files }
+  @written += 1
+  [@job.files[@written - 1]]
 }
 
 pub type Workload {
@@ -39,8 +69,9 @@ pub fn start(level: Level, puzzle: Puzzle) -> (Workload, History) {
 
   var workload = Workload { rng: random.stream(puzzle, Int(level)), timers: [] }
   for job in level.jobs() {
-    due: Int? = if period(job.schedule) is some(ticks) { workload.rng.below(ticks) } else { none }
-    workload.timers.push(Timer { job, due })
+    var timer = Timer { job }
+    timer.due = timer.period().map(ticks => workload.rng.below(ticks))
+    workload.timers.push(timer)
   }
 
   var history = History.new(workload.next())
@@ -64,26 +95,30 @@ fn Workload.run_next_job(edit self) {
     else panic("every level has jobs")
 
   edit timer = @timers[first]
-  @now = max(@now, timer.due else panic("every level has a job that always runs"))
-  @pending = timer.job.files.map(file => Write { file })
-  timer.due = if period(timer.job.schedule) is some(ticks) {
-    @now + @rng.between(ticks - ticks / 4, ticks + ticks / 4)
-  } else {
-    none
-  }
+  @now = max(@now, timer.next_run(@writes) else panic("every level has a job that always runs"))
+  files = timer.run()
+  timer.restart(@now, edit @rng)
+
+  @pending = files.map(file => Write { file })
+  @pending[0] = Write { file: files[0], deletes: @delete_finished_batch() }
 }
 
-fn period(schedule: Schedule) -> Int? {
-  match schedule {
-    :once => none
-    :always(ticks) | :by_day(ticks) | :by_night(ticks) => ticks
-  }
+// Returns the files of a batch that's due to be deleted, if there is one. Any other waits for a
+// later write, so that the screen has room to name them all.
+fn Workload.delete_finished_batch(edit self) -> List<Text> {
+  edit timer = @timers.first_where(
+    timer => timer.is_finished() and timer.due is some(due) and due <= @now
+  ) else return []
+
+  timer.written = 0
+  timer.restart(@now, edit @rng)
+  timer.job.files
 }
 
 fn is_on_shift(schedule: Schedule, writes: Int) -> Bool {
   is_day = writes / shift_length % 2 == 0
   match schedule {
-    :once | :always(_) => true
+    :once | :always(_) | :batch(_) => true
     :by_day(_) => is_day
     :by_night(_) => not is_day
   }

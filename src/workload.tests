@@ -33,14 +33,64 @@ test "the sun is recorded by day, and the stars by night" (puzzle: Puzzle) {
   }
 }
 
+fn has_three_running(writes: [Text]) -> Bool {
+  writes.chunks_by(file => copy file).any(run => run.size >= 3)
+}
+
 test "no file is written three times running" (level: Level, puzzle: Puzzle) {
-  writes = first_writes(level, puzzle, 100)
-  for at in 2..100 {
-    expect writes[at] != writes[at - 1] or writes[at] != writes[at - 2]
-  }
+  expect not has_three_running(first_writes(level, puzzle, 100))
+}
+
+test "Print shop's shortest job is never idle for long enough to leave the log alone" {
+  expect not has_three_running(first_writes(:print_shop, 760, 100))
 }
 
 // A workload that makes these writes, and then goes on as the level's first puzzle does.
 pub fn scripted(level: Level, writes: [Write]) -> Workload {
   Workload { ..start(level, 1).0, pending: writes }
+}
+
+// The writes of a puzzle, from the start of its opening history.
+fn writes_with_opening(level: Level, puzzle: Puzzle) -> List<Write> {
+  var (workload, history) = start(level, puzzle)
+  history.writes + List.filled_by(200, _ => workload.next())
+}
+
+test "a batch makes all of its writes in order, and then its files are deleted together" (
+  level: Level,
+  puzzle: Puzzle,
+) {
+  writes = writes_with_opening(level, puzzle)
+  for job in level.jobs() {
+    var written = List<Text>(), rounds = 0
+    for write in writes {
+      if write.deletes.any(file => job.files.has(file)) {
+        expect written == job.files and write.deletes.sorted() == Set.of(written).keys().sorted()
+        (written, rounds) = ([], rounds + 1)
+      }
+
+      if job.files.has(write.file) { written.push(write.file) }
+    }
+
+    expect if job.schedule is :batch(_) { rounds >= 2 } else { rounds == 0 }
+  }
+}
+
+test "Print shop's jobs overlap, have different lengths, and are told apart by name" (
+  puzzle: Puzzle,
+) {
+  writes = writes_with_opening(:print_shop, puzzle)
+  jobs = Level.print_shop.files().group_by(file => copy file.cut('.').0)
+  expect jobs.values().map(files => files.size) == [1, 3, 4, 4, 4]
+
+  var rounds = List<Int>()
+  for files in jobs.values()[1..] {
+    rounds.push(writes.count(write => write.deletes == files))
+
+    // Some other job's file comes between two of its own.
+    own = writes.filter(write => write.file != "ink.log").map(write => files.has(write.file))
+    expect own.chunks_by(is_own => is_own).any(run => run[0] and run.size < files.size)
+  }
+
+  expect rounds[0] > rounds[1] > rounds[3] and rounds[2] >= rounds[3] > 0
 }
