@@ -99,7 +99,8 @@ fn show_question(play: Play) {
   file = play.file_in_hand()
   heading = if play.step is :moving(_, _) { "Move" } else { "Write {play.game.drive.writes + 1}" }
   rhythm = if history.forecast(file) is some(forecast) {
-    "{history.heat(file)}, about every {forecast.beat.with_noun("write", "writes")}"
+    wording = if play.game.level.has_deletes() { "lives about" } else { "about every" }
+    "{history.heat(file)}, {wording} {forecast.beat.with_noun("write", "writes")}"
   } else {
     "cold, no rhythm seen"
   }
@@ -117,6 +118,8 @@ fn question(play: Play) -> Text {
   match play.step {
     :placing if play.game.drive.free_pages() == 0 => "No page is free. Press e to erase a block."
     :placing => "Write it to which block?"
+    :warned(block) if play.game.level.has_deletes() =>
+      "After that, only a delete could make room to erase. Press e, or {block + 1} to insist."
     :warned(block) =>
       "That leaves no room to erase, ever. Press e to erase first, or {block + 1} to insist."
     :choosing_erase => "Erase which block?"

@@ -225,17 +225,19 @@ test "the first four machines keep every screen of a whole game" {
   expect play.game.is_over() and codec.hex(hash.digest()[..8]) == recorded
 }
 
-// The screen after these keys, in a game whose writes are a script for `game.scripted_game`. The
-// letters from a on stand for the level's files in order, x for its last, and a dot for some other.
-fn scripted_screen(level: Level, script: Str, keys: Str, seconds: Size = 0) -> Text {
+// A game whose writes are a script for `game.scripted_game`. The letters from a on stand for the
+// level's files in order, x for its last, and a dot for one that has no row.
+fn scripted(level: Level, script: Str) -> Game {
   files = level.files()
-  scripted = game.scripted_game(level, script, letter => match letter {
+  game.scripted_game(level, script, letter => match letter {
     '.' => "other"
     'x' => files[files.size - 1]
     else => files[Int(letter) - Int('a')]
   })
+}
 
-  screen_of(scripted, keys, seconds)
+fn scripted_screen(level: Level, script: Str, keys: Str, seconds: Size = 0) -> Text {
+  screen_of(scripted(level, script), keys, seconds)
 }
 
 const three_deleted = "a b c d x-abc e"
@@ -293,4 +295,64 @@ test "the delete of a file from before the game shows, and changes no drive" {
   kept = scripted_screen(:weather, "a | b c", "1").lines()
   expect deleted.any(line => line.starts_with("wind.log ·························■·×"))
   expect deleted[..7] == kept[..7] and deleted[20..] == kept[20..]
+}
+
+test "where files are deleted, the guess says how long one lives" {
+  script = "b a . . . . .-a .-b . b . a . . . a-b . . . . . . . .-a . | a . b"
+  screen = scripted_screen(:print_shop, script, "11")
+  expect screen.contains("\nink.log  ·■····×····■···■·······×·■··")
+  expect screen.contains("│ink.log   4│")
+  expect screen.lines()
+    .has("Write 3   card.doc ■······×·■·····×···········■  warm, lives about 7 writes")
+}
+
+test "a page shows no guess if its file has no whole life, or has missed two beats" {
+  past = ". . .-c . d . . .-d . . . . . . . . . . . |"
+  late = scripted_screen(:print_shop, "{past} c . d . . . . . .", "12122233")
+  expect late.contains("│card.ps   -│") and late.contains("│card.pdf  -│")
+
+  due = scripted_screen(:print_shop, "{past} c . . d . . . . .", "12212233")
+  expect due.contains("│card.pdf  1│")
+}
+
+test "the longest guess and the longest list of deletes both fit" {
+  screen = scripted_screen(:print_shop, "x {". ".repeat(26)}| x-efij", "")
+  expect screen.contains("warm, lives about 27 writes")
+  expect screen.lines().has("Just deleted: menu.doc, menu.jpg, sign.doc, sign.jpg")
+}
+
+// With the keys of `nearly_full`, this leaves only a alive in block 1, and x waiting.
+const before_last_page = "b b b a b c d e f f g g h h i i j j k l m n o x"
+
+test "the warning takes no account of a delete that's coming, and says that one could" {
+  warned = scripted_screen(:print_shop, "{before_last_page} c-a", "{nearly_full}6")
+  expect warned == scripted_screen(:print_shop, "{before_last_page} c", "{nearly_full}6")
+  expect warned.lines()
+    .has("After that, only a delete could make room to erase. Press e, or 6 to insist.")
+
+  expect not warned.contains("ever")
+}
+
+test "a delete that comes with the next write saves the drive" {
+  script = "{before_last_page} c-a"
+  expect scripted_screen(:print_shop, script, "{nearly_full}66").contains("No page is free.")
+
+  erased = scripted_screen(:print_shop, script, "{nearly_full}66e1")
+  expect erased.contains("You    24 written  0 moved  ····♥2") and erased.contains("Write 25")
+}
+
+test "a delete that comes one write later finds the drive out, and leaves it as it was" {
+  script = "{before_last_page} c d-a" + " b c".repeat(10)
+  out = scripted_screen(:print_shop, script, "{nearly_full}66").lines()
+  expect out[7] == "Your drive died after 24 writes: it had no room to use its last 18 erases."
+
+  later = scripted_screen(:print_shop, script, "{nearly_full}66e1", seconds: 1).lines()
+  expect later[11].words().list()[..2] is ["ink.log", marks] and marks.contains("×")
+  expect later[5].starts_with("│ink.log") and later[7] == out[7] and later[20] == out[20]
+
+  var played = scripted(:print_shop, script)
+  for round in 0..24 { played.place(round / 4) }
+  expect played.opponents.all(opponent => game.live_files(opponent.drive).has("ink.log"))
+  played.play_on()
+  expect played.opponents.all(opponent => not game.live_files(opponent.drive).has("ink.log"))
 }

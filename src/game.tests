@@ -5,7 +5,7 @@ fn Game.place_anywhere(edit self) {
   @place(@drive.blocks.find_where(block => block.free_pages() > 0) else panic("a page is free"))
 }
 
-fn live_files(drive: Drive) -> List<Text> {
+pub fn live_files(drive: Drive) -> List<Text> {
   drive.blocks
     .flat_map(block => block.pages)
     .filter(page => page.is_live)

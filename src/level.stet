@@ -85,3 +85,5 @@ pub fn Level.jobs(self) -> List<Job> {
 }
 
 pub fn Level.files(self) -> List<Text> { @jobs().flat_map(job => job.files) }
+
+pub fn Level.has_deletes(self) -> Bool { @jobs().any(job => job.schedule is :batch(_)) }
