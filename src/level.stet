@@ -6,6 +6,7 @@ pub table Level | title: Str        | summary: Str {
   build         | "Build server"    | "Every job keeps a beat of its own."
   observatory   | "Observatory"     | "The busy files change between day and night."
   print_shop    | "Print shop"      | "Each job's files are deleted together."
+  film_studio   | "Film studio"     | "Previews come and go, and so does footage."
 }
 
 // When a job runs. A period is the usual number of ticks from one run to the next.
@@ -17,22 +18,30 @@ pub type Schedule =
   | batch(Batch)
 
 // A batch writes one of its files each time that it runs. After the last, it deletes them all
-// together, and then starts again. These are the usual numbers of ticks between those steps.
+// together, and then starts again.
 pub data Batch {
-  // From one write to the next.
+  // The usual number of ticks from one of its writes to the next.
   pace: Int,
-  // From the last write to the deletes.
+  // The usual time from its last write to the deletes. It's counted in writes, as the history is.
   hold: Int,
-  // From the deletes to the first write.
+  // The usual number of ticks from the deletes to its first write.
   pause: Int,
+  // It's idle until the game begins, so that the drives get the files that it will delete.
+  waits_for_game: Bool = false,
 }
 
 // A job writes its files in order. Unless it's a batch, it writes them all each time that it runs.
 pub data Job { schedule: Schedule, files: List<Text> }
 
+// A job's files, without the repeats of those that it rewrites.
+pub fn Job.distinct_files(self) -> List<Text> { Set.of(@files).keys() }
+
 fn job(schedule: Schedule, names: Str) -> Job {
   Job { schedule, files: names.words().map(name => copy name) }
 }
+
+// It's written in the first few turns, and replaced before a well-played game ends.
+const footage: Schedule = :batch(Batch { pace: 1, hold: 45, pause: 3, waits_for_game: true })
 
 fn routine_jobs(level: Level) -> List<Job> {
   match level {
@@ -62,10 +71,20 @@ fn routine_jobs(level: Level) -> List<Job> {
     ]
     :print_shop => [
       job(:always(5), "ink.log"),
-      job(:batch(Batch { pace: 3, hold: 4, pause: 3 }), "card.doc card.ps card.pdf"),
-      job(:batch(Batch { pace: 4, hold: 10, pause: 6 }), "menu.doc menu.jpg menu.ps menu.pdf"),
-      job(:batch(Batch { pace: 4, hold: 17, pause: 6 }), "sign.doc sign.jpg sign.ps sign.pdf"),
-      job(:batch(Batch { pace: 4, hold: 24, pause: 6 }), "book.doc book.jpg book.ps book.pdf"),
+      job(:batch(Batch { pace: 4, hold: 2, pause: 3 }), "card.doc card.ps card.pdf"),
+      job(:batch(Batch { pace: 4, hold: 8, pause: 6 }), "menu.doc menu.jpg menu.ps menu.pdf"),
+      job(:batch(Batch { pace: 4, hold: 14, pause: 6 }), "sign.doc sign.jpg sign.ps sign.pdf"),
+      job(:batch(Batch { pace: 4, hold: 19, pause: 6 }), "book.doc book.jpg book.ps book.pdf"),
+    ]
+    :film_studio => [
+      job(:always(5), "edit.log"),
+      job(:batch(Batch { pace: 4, hold: 2, pause: 3 }), "pre1.mp4 pre1.wav pre1.jpg pre1.mp4"),
+      job(
+        :batch(Batch { pace: 4, hold: 9, pause: 4 }),
+        "pre2.mp4 pre2.wav pre2.srt pre2.jpg pre2.mp4",
+      ),
+      job(footage, "dawn.mov dawn.wav dawn.lut dawn.xml"),
+      job(footage, "city.mov city.wav city.lut city.xml"),
     ]
   }
 }
@@ -78,12 +97,13 @@ table keepsakes(level: Level) -> Str {
   :build       => "cc.exe make.exe libc.a stdio.h LICENSE v1.tar v2.tar key.pem"
   :observatory => "m1.jpg m31.jpg m42.jpg m57.jpg sky.map lens.cal os.img rota.txt ngc.db ui.ttf"
   :print_shop  => ""
+  :film_studio => ""
 }
 
 pub fn Level.jobs(self) -> List<Job> {
   routine_jobs(self) + keepsakes(self).words().map(name => job(:once, name))
 }
 
-pub fn Level.files(self) -> List<Text> { @jobs().flat_map(job => job.files) }
+pub fn Level.files(self) -> List<Text> { @jobs().flat_map(job => job.distinct_files()) }
 
 pub fn Level.has_deletes(self) -> Bool { @jobs().any(job => job.schedule is :batch(_)) }

@@ -25,6 +25,7 @@ test "the menu starts the chosen level and puzzle" {
   expect screen_after("nn2").contains("Laptop, puzzle 3")
   expect screen_after("nn2").contains("You     0 written")
   expect screen_after("5").contains("Print shop, puzzle 1")
+  expect screen_after("6").contains("Film studio, puzzle 1")
 }
 
 test "the last puzzle is followed by the first" {

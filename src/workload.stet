@@ -1,6 +1,6 @@
 // The source of the writes. It's the only thing that knows the future.
 import random
-import ./level { Job, Level, Schedule }
+import ./level { Batch, Job, Level, Schedule }
 import ./rules/history { History, Write, window }
 
 pub const last_puzzle = 99_999
@@ -14,31 +14,34 @@ const settling_time = 24
 // A day lasts this many writes, and so does a night.
 const shift_length = 36
 
-// `due` is none for a job that isn't going to run.
+// `due` is none for a job that isn't going to run, or is waiting to delete its files.
 type Timer {
   job: Job,
   due: Int? = none,
   // The number of writes that a batch has made since it last deleted its files.
   written: Size = 0,
+  // Once it has made them all, how many writes the workload will have made before it deletes them.
+  deletes_after: Int? = none,
 }
-
-// A batch that has made all of its writes is due to delete its files, and not to run.
-fn Timer.is_finished(self) -> Bool { @written == @job.files.size }
 
 // A job that's off its shift waits, however late that makes it.
 fn Timer.next_run(self, writes: Int) -> Int? {
-  if is_on_shift(@job.schedule, writes) and not @is_finished() { @due } else { none }
+  if is_on_shift(@job.schedule, writes) { @due } else { none }
 }
 
-// The usual number of ticks from a job's last step to its next.
+// The usual number of ticks to a job's next run.
 fn Timer.period(self) -> Int? {
   match @job.schedule {
     :once => none
     :always(ticks) | :by_day(ticks) | :by_night(ticks) => ticks
-    :batch(batch) if @written == 0 => batch.pause
-    :batch(batch) if @is_finished() => batch.hold
-    :batch(batch) => batch.pace
+    :batch(_) if @deletes_after is not none => none
+    :batch(batch) => if @written == 0 { batch.pause } else { batch.pace }
   }
+}
+
+// A job's first run falls anywhere in its first period.
+fn Timer.begin(edit self, now: Int, edit rng: random.Rng) {
+  @due = now + rng.below(@period() else settling_time)
 }
 
 fn Timer.restart(edit self, now: Int, edit rng: random.Rng) {
@@ -46,9 +49,13 @@ fn Timer.restart(edit self, now: Int, edit rng: random.Rng) {
 }
 
 // Returns the files that this run writes.
-fn Timer.run(edit self) -> List<Text> {
-  if @job.schedule is not :batch(_) { return @job.files }
+fn Timer.run(edit self, writes: Int, edit rng: random.Rng) -> List<Text> {
+  :batch(Batch { hold, .. }) = @job.schedule else return @job.files
   @written += 1
+  if @written == @job.files.size {
+    @deletes_after = writes + rng.between(hold - hold / 8, hold + hold / 8)
+  }
+
   [@job.files[@written - 1]]
 }
 
@@ -70,7 +77,7 @@ pub fn start(level: Level, puzzle: Puzzle) -> (Workload, History) {
   var workload = Workload { rng: random.stream(puzzle, Int(level)), timers: [] }
   for job in level.jobs() {
     var timer = Timer { job }
-    timer.due = timer.period().map(ticks => workload.rng.below(ticks))
+    if not waits_for_game(job.schedule) { timer.begin(0, edit workload.rng) }
     workload.timers.push(timer)
   }
 
@@ -78,7 +85,7 @@ pub fn start(level: Level, puzzle: Puzzle) -> (Workload, History) {
   for _ in 1..window { history.record(workload.next()) }
 
   for edit timer in workload.timers {
-    if timer.job.schedule is :once { timer.due = workload.now + workload.rng.below(settling_time) }
+    if waits_for_game(timer.job.schedule) { timer.begin(workload.now, edit workload.rng) }
   }
 
   (workload, history)
@@ -95,8 +102,8 @@ fn Workload.run_next_job(edit self) {
     else panic("every level has jobs")
 
   edit timer = @timers[first]
-  @now = max(@now, timer.next_run(@writes) else panic("every level has a job that always runs"))
-  files = timer.run()
+  @now = max(@now, timer.due else panic("every level has a job that always runs"))
+  files = timer.run(@writes, edit @rng)
   timer.restart(@now, edit @rng)
 
   @pending = files.map(file => Write { file })
@@ -107,12 +114,20 @@ fn Workload.run_next_job(edit self) {
 // later write, so that the screen has room to name them all.
 fn Workload.delete_finished_batch(edit self) -> List<Text> {
   edit timer = @timers.first_where(
-    timer => timer.is_finished() and timer.due is some(due) and due <= @now
+    timer => timer.deletes_after is some(writes) and writes <= @writes
   ) else return []
 
-  timer.written = 0
+  (timer.written, timer.deletes_after) = (0, none)
   timer.restart(@now, edit @rng)
-  timer.job.files
+  timer.job.distinct_files()
+}
+
+fn waits_for_game(schedule: Schedule) -> Bool {
+  match schedule {
+    :once => true
+    :always(_) | :by_day(_) | :by_night(_) => false
+    :batch(batch) => batch.waits_for_game
+  }
 }
 
 fn is_on_shift(schedule: Schedule, writes: Int) -> Bool {

@@ -94,3 +94,25 @@ test "Print shop's jobs overlap, have different lengths, and are told apart by n
 
   expect rounds[0] > rounds[1] > rounds[3] and rounds[2] >= rounds[3] > 0
 }
+
+test "Film studio's footage far outlives the history, and is replaced by write 76" (
+  puzzle: Puzzle,
+) {
+  writes = writes_with_opening(:film_studio, puzzle)[window..]
+  footage = Level.film_studio.files().filter(file => file[..4] is "dawn" | "city")
+  expect footage.size == 8
+  for file in footage {
+    shot = writes.find_where(write => write.file == file) else panic("{file} isn't written")
+    deleted = writes.find_where(write => write.deletes.has(file)) else panic("{file} stays")
+    expect deleted - shot >= 40 and writes[deleted..76].any(write => write.file == file)
+  }
+}
+
+test "some of Film studio's previews are rewritten before they're deleted" (puzzle: Puzzle) {
+  file = each("pre1.mp4", "pre2.mp4")
+  marks = writes_with_opening(:film_studio, puzzle)
+    .filter(write => write.file == file or write.deletes.has(file))
+    .map(write => if write.file == file { "■" } else { "×" })
+
+  expect marks.join("").starts_with("■■×■■×■■×")
+}
