@@ -196,3 +196,34 @@ test "each key makes its own move and no other, and the screen shows the result"
 
   expect twin.game.drive.moves > 0
 }
+
+test "grouping by job wins a game on each machine with deletes, through the real keys" {
+  (key, level) = each(("5", Level.print_shop), ("6", Level.film_studio))
+  (game, keys) = play.played(:by_job, level, 2)
+  screen = screen_after("n{key}{keys}")
+  expect screen.contains("You    {game.drive.writes} written") and screen.contains("You win!")
+}
+
+// Presses these keys one at a time. Returns the history on the screen at each write.
+fn App.histories(edit self, edit session: ui.Session, keys: Str) -> List<List<Write>> {
+  var histories = List<List<Write>>()
+  for key in keys.chars {
+    session.send_keys("{key}")
+    histories.push(history_on(@screen(edit session)))
+  }
+
+  histories.dedup()
+  histories
+}
+
+test "a gives the same writes and deletes however I play, and n gives the machine's next puzzle" {
+  (key, level) = each(("5", Level.print_shop), ("6", Level.film_studio))
+  var app = App { puzzle: 1 }, session = ui.Session.new((78, 24))
+  first = app.histories(edit session, key + play.played(:by_job, level, 1).1)
+  second = app.histories(edit session, "a" + play.played(:trick, level, 1).1)
+  expect 60 < second.size < first.size and second == first[..second.size]
+  expect second.any(history => not history[27].deletes.is_empty())
+
+  session.send_keys("n")
+  expect app.screen(edit session) == screen_after("n{key}", size: (78, 24))
+}
