@@ -55,6 +55,17 @@ test "the help fits the screen, and goes back to where it was opened" {
   expect screen_after("{keys}?2" + each("\x1b", "\r", "?", "q")) == screen_after(keys)
 }
 
+test "the help explains deletes, and all of it shows on the smallest screen" {
+  screen = screen_after("?", size: (78, 24))
+  words = screen.words().list().join(" ")
+  expect words.contains("deletes of other files, marked × in the history.")
+  for ending in ["whole block.", "win.", "full drive.", "to erase.", "them into it."] {
+    expect screen.lines().any(line => line.ends_with(ending))
+  }
+
+  expect not screen.contains("…")
+}
+
 test "a terminal that's too small pauses the game" {
   var app = App { puzzle: 1 }, session = ui.Session.new((80, 24))
   session.send_keys("11")
