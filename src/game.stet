@@ -79,6 +79,17 @@ spec fn is_kept(file: Str, writes: [Write]) -> Bool {
   }
 }
 
+// One more write keeps what was kept, and the file before it, apart from what it deletes.
+proof fn kept_after_one_more(writes: [Write], next: Write) {
+  require writes.size > 0
+
+  claim every file: Text {
+    is_kept(file, writes + [next])
+      == (not next.deletes.has(file)
+        and (writes[writes.size - 1].file == file or is_kept(file, writes)))
+  }
+}
+
 pub fn Game.new(level: Level, puzzle: Puzzle) -> Game {
   claim result.level == level and result.puzzle == puzzle and result.rounds == 0
   claim every block in result.drive.blocks { block.pages.is_empty() and block.wear == 0 }
@@ -116,6 +127,10 @@ pub fn Game.place(edit self, block: BlockId) {
 
   @drive.write(@history.incoming(), block)
   next = @workload.next()
+  proof if replay(@level, @puzzle, @rounds + 1) is some(run) {
+    kept_after_one_more(run.writes, next)
+  }
+
   @drive.delete(next.deletes)
   @opponents = after_turns(@opponents, @history, next.deletes)
   @rounds += 1
@@ -130,6 +145,10 @@ pub fn Game.play_on(edit self) {
   claim @drive == old @drive and @rounds == old @rounds + 1
 
   next = @workload.next()
+  proof if replay(@level, @puzzle, @rounds + 1) is some(run) {
+    kept_after_one_more(run.writes, next)
+  }
+
   @opponents = after_turns(@opponents, @history, next.deletes)
   @rounds += 1
   @history.record(next)

@@ -107,6 +107,8 @@ fn Workload.run_next_job(edit self) {
   timer.restart(@now, edit @rng)
 
   @pending = files.map(file => Write { file })
+
+  // allow(slow-guard): a batch has only a few files.
   @pending[0] = Write { file: files[0], deletes: @delete_finished_batch() }
 }
 

@@ -47,6 +47,7 @@ pub spec fn Block.live_files(self) -> [Text] {
 fn Block.mark_stale(edit self, file: Str) {
   claim @live_files() == (old self).live_files().filter(name => name != file)
   claim @pages.size == old @pages.size and @wear == old @wear
+  claim if old @copies(file) == 0 { self == old self }
   claim @pages.count(page => page.is_live)
     == (old @pages).count(page => page.is_live) - old @copies(file)
   claim every other: Text {
@@ -284,6 +285,8 @@ pub fn Drive.delete(edit self, files: [Text]) {
   claim if every file in files { old @copies(file) == 0 } { self == old self }
 
   for file in files {
+    invariant if every name in files { old @copies(name) == 0 } { self == old self }
+
     for edit block in @blocks { block.mark_stale(file) }
   }
 }

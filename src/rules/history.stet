@@ -99,6 +99,12 @@ fn History.average_life(self, file: Str) -> Int? {
   var total = 0, count = 0
   var born: Int? = none
   for at, write in @writes {
+    invariant total == lives(@writes[..at], file).sum() and count == lives(@writes[..at], file).size
+    invariant match @writes[..at].find_last_where(earlier => earlier.marks(file)) {
+      some(last) if @writes[last].file == file => born == some(last)
+      else => born is none
+    }
+
     if write.file != file and not write.deletes.has(file) { continue }
     if born is some(start) {
       total += at - start
