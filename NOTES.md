@@ -53,7 +53,9 @@ None.
 - In Print shop, beside a busy log or two, overlapping jobs of different lengths each write three or
   four files, at separate times, and later delete them together. Names show a file's job.
 - In Film studio, previews come and go in batches, and some are rewritten first. Footage lives far
-  longer than the history shows, but is deleted and replaced during a game.
+  longer than the history shows, but is deleted and replaced during a game: it's written in the
+  first turns, lives at least 40 writes, and has been written again by write 76.
+- A write comes with the deletes of at most one job, so it deletes at most four files.
 - On puzzles 1 to 100 of each of those two, playing as Sorter does and parking cold files in every
   worn block wins at most 30. Some other way, which uses only what the screen shows, wins at least 50.
 - No puzzle is promised to be winnable.

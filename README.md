@@ -16,6 +16,15 @@ together, and take more writes than two automatic players who get the same ones.
 Hearts are the erases that a block has left, and ░ is a stale page. The number beside a file is a
 guess, from its history, of how many more writes that copy will live.
 
+On two of the machines, Print shop and Film studio, a write can arrive with deletes of other files.
+Their pages go stale at once, and the history marks them with ×. Files whose names start alike are
+deleted together, so they belong together. Of puzzles 1 to 100, these two ways of playing win:
+
+| Way of playing | Print shop | Film studio |
+|-|-:|-:|
+| As Sorter does, but parking cold files in every worn block | 0 | 2 |
+| Keeping each job's files together, going by their names | 92 | 72 |
+
 ## Running it
 It needs a terminal of at least 78 columns and 24 rows.
 
@@ -25,7 +34,7 @@ It needs a terminal of at least 78 columns and 24 rows.
 
 | Key | What it does |
 |-|-|
-| 1 to 4 | In the menu, choose a machine. Each has its own files and habits |
+| 1 to 6 | In the menu, choose a machine. Each has its own files and habits |
 | 1 to 6 | Write the incoming file to that block |
 | e, then 1 to 6 | Erase that block, after you've chosen a block for each page that's alive in it |
 | Esc | Take back an unfinished erase |
@@ -37,50 +46,58 @@ It needs a terminal of at least 78 columns and 24 rows.
 ## What's proved
 These hold for every level, every puzzle and any choices that you make.
 
-- **Files.** Each of the three drives has exactly one current copy of every file that it has taken,
-  and none of any other. A write goes to the block that you chose, and moves no other file. Erasing
-  never loses a file: each survivor lands in the block that was chosen for it, and the rest stay put.
+- **Files.** Each of the three drives has exactly one current copy of every file that it has taken
+  and not since seen deleted, and none of any other. A write goes to the block that you chose, and
+  moves no other file. Erasing never loses a file or brings one back: each survivor lands in the
+  block that was chosen for it, and the rest stay put.
+- **Deletes.** Every drive that's still playing gets the puzzle's deletes as their write arrives,
+  and no sooner. A delete moves no other file, frees no page, adds no wear and scores nothing, and a
+  drive with no copy is unchanged.
 - **Wear.** Each erase adds exactly one unit of wear to its block, and none to any other. Writing,
   moving pages and taking back an erase add none. A rival's turn adds one unit for each erase that
   it makes, and takes none away.
 - **The same writes.** The incoming writes are the puzzle's, in order and with none dropped, and the
   history is the puzzle's latest writes, up to the incoming one. All three drives start empty and
   alike, and nobody who's still playing skips a write, swaps it for another or takes an extra one.
-- **The rivals.** A rival's move follows from its own drive and the names in that history, so it
-  doesn't depend on how you play. It always finishes its turn, with moves that the drive accepts.
+- **The rivals.** A rival's move follows from its own drive and the writes and deletes in that
+  history, so it doesn't depend on how you play. It always finishes its turn, with moves that the
+  drive accepts.
 - **Your moves.** A write is refused only if its block is full. An erase is refused only if its
   block is worn out or empty, or the others have no room for its survivors. A survivor can go to any
   other block that has room, and the erase can always be finished. A refused choice changes no
   drive, score or history.
-- **The end.** A drive is dead exactly when it has no write or erase left. You or a rival win
-  exactly when all three are dead and the winner's took more writes than both others. Otherwise it
-  ends in a tie among all who have the best score. The margin is between you and the best rival.
+- **The end.** A drive is dead exactly when it has no write or erase left after the incoming write's
+  deletes, and from then on it never changes. You or a rival win exactly when all three are dead and
+  the winner's took more writes than both others. Otherwise it ends in a tie among all who have the
+  best score. The margin is between you and the best rival.
 - **The warning.** A write has to be chosen twice exactly when you could still erase a block that
-  has a stale page, and could never erase any block after it.
+  has a stale page, and could never erase any block after it if nothing more were deleted.
 - **Heat.** Whether a file is hot, warm or cold, and its beat, follow from the history as NOTES.md
   says.
 
 The compiler also checks that the rivals' code can't import the levels or the workload, or use a
-port, and that a rival moves pages only by erasing.
+port, and that a rival moves pages only by erasing, and never deletes a file.
 
 ### Where the proofs stop
 - They start at the choice of a block, and end at the state of the game. Reading the keys and
   drawing the screen are only tested.
-- "The puzzle's writes" are whatever its workload makes when it's run alone. The proofs assume that
-  it doesn't panic. That, and that its writes suit the level, is only tested.
+- The puzzle's writes and deletes are whatever its workload makes when it's run alone. The proofs
+  assume that it doesn't panic. That, and that they suit the level, is only tested.
 - The sizes, such as 6 blocks, 3 erases and 28 writes of history, are constants that the claims
   share with the code. Their values are only tested.
 - Nothing can stop someone from typing knowledge of a level, such as a file's name, into a rival.
 
 ## What's only tested
-- That each key makes its own move, and that the screen shows the drives, the scores and all of the
-  history that the rivals get. That's checked after each key of some whole games on every level.
-- The words of the verdict, for every order of finishing.
-- The writes that each level makes, and the guess of how long a page will live.
-- Each rival's habits, and that careful play can beat both on every level. Not every puzzle is known
-  to be winnable.
+- That each key makes its own move, and that the screen shows the drives, the scores, the files just
+  deleted and all of the history that the rivals get. That's checked after each key of some whole
+  games on every level.
+- The words of the verdict, for every order of finishing, and of the warning and the guess.
+- The writes and deletes that each level makes, and the guess of how long a page will live.
+- Each rival's habits, that careful play can beat both on the first four machines, and the counts
+  above for the other two. No puzzle is promised to be winnable.
 - The menu, the help, the dialogs and putting the terminal back.
 
 ## What's checked at run time
-Any index or sum that isn't proved safe, as in the workload and the screen, and that the workload
-has a job to run. A failed check is a panic. A rival's turn is proved never to panic.
+Any index or sum that isn't proved safe, as in the workload and the screen, that the workload has a
+job to run, and that no write comes with a delete of its own file. A failed check is a panic. A
+rival's turn is proved never to panic.
