@@ -1,7 +1,9 @@
 # Notes
 
 ## Open questions
-None.
+- Should u take back a write that put a drive out, yours or a rival's? The ticket for u restores all
+  three drives, but rule 7 says that a drive that's out never changes, and the ticket doesn't lift
+  it. So for now that one write stands, even if it's the slip that ended your game.
 
 ## Rules that must always hold
 1. A drive has exactly one current copy of each file that it has taken and not since seen deleted,
@@ -14,6 +16,9 @@ None.
    under the same rules.
 6. A move that's refused changes nothing, and my game ends only when I have no move left.
 7. A drive that's out never changes.
+8. If I take a move back and make it again, the game goes on exactly as if I'd never pressed u, apart
+   from the number left.
+9. No game has more than three take-backs.
 
 ## Other rules
 - A file is one page.
@@ -60,6 +65,17 @@ None.
   worn block wins at most 30. Some other way, which uses only what the screen shows, wins at least 50.
 - No puzzle is promised to be winnable.
 - Sorter moves a block of cold files into its first worn-out block only, so that it can be beaten.
-- A finished write or erase can't be undone, and nothing is saved between runs.
-- Alt with a digit is Esc and then that digit.
+- A move is a write that was taken, or an erase that was finished. A refused key, a canceled erase or
+  a look at the help isn't one.
+- u takes back the latest move, and no earlier one. The game is then as it was just before that move,
+  so a write's take-back also takes back the next write and its deletes, and a block that needed the
+  warning needs it again. Each new game has three take-backs, also after a or n.
+- While an erase is unfinished or the warning is showing, u does just what Esc does, and uses none.
+- Otherwise a refused u changes nothing but the message, which is the first of these that fits:
+  "No take-backs left.", "Nothing to take back." if there's been no move since the start or the last
+  take-back, and "That write put a drive out, so it can't be taken back." Once the player is out, u
+  does nothing.
+- Wherever the line of keys says "e erase a block", "u take back (3)" follows, with the number left.
+- Nothing is saved between runs.
+- Alt with a digit or u is Esc and then that key.
 - In a terminal that's too small, the game waits, and only Ctrl-C works.
