@@ -3,7 +3,7 @@ import extra/term_ui as ui
 import extra/tui { Color, Run, Style }
 import ./game { Game, Outcome }
 import ./look { alarm, digit_keys, heat_style, muted, name_width, run, strong, timeline }
-import ./play { Play }
+import ./play { Objection, Play }
 import ./rules/drive { BlockId, Drive, Page, Refusal, block_ids, max_wear, pages_per_block }
 import ./rules/history { History, window }
 import ./rules/rival { Rival }
@@ -110,7 +110,7 @@ fn show_question(play: Play) {
     wraps: false,
   )
 
-  if play.refusal is some(refusal) { return ui.label(refusal_text(refusal), style: alarm) }
+  if play.refusal is some(refusal) { return ui.label(objection_text(refusal), style: alarm) }
   ui.label(question(play), style: if play.step is :warned(_) { alarm } else { Style {} })
 }
 
@@ -158,6 +158,15 @@ fn verdict(game: Game, outcome: Outcome) -> Text {
 }
 
 fn titles(rivals: [Rival]) -> Text { rivals.map(rival => rival.title).join(" and ") }
+
+fn objection_text(objection: Objection) -> Text {
+  match objection {
+    :bad_choice(refusal) => refusal_text(refusal)
+    :no_take_backs_left => "No take-backs left."
+    :nothing_to_take_back => "Nothing to take back."
+    :drive_went_out => "That write put a drive out, so it can't be taken back."
+  }
+}
 
 fn refusal_text(refusal: Refusal) -> Text {
   match refusal {

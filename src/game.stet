@@ -201,6 +201,12 @@ pub fn Game.is_over(self) -> Bool {
   @drive.is_dead() and @opponents.all(opponent => opponent.drive.is_dead())
 }
 
+// Returns true if any drive is out that was still playing at an earlier point of this game.
+pub fn Game.has_gone_out_since(self, earlier: Game) -> Bool {
+  (@drive.is_dead() and not earlier.drive.is_dead())
+    or @opponents.any(opponent => opponent.drive.is_dead() and not earlier.opponents.has(opponent))
+}
+
 // The rivals whose drives took fewer writes than the player's. A tie doesn't count.
 pub fn Game.outlasted(self) -> List<Rival> {
   claim every opponent in @opponents {

@@ -1,9 +1,13 @@
-// A game in progress, and what each choice of a block does to it. It knows nothing about the
-// screen.
+// A game in progress, and what each choice of a block or take-back does to it. It knows nothing
+// about the screen.
 import ./game { Game }
 import ./rules/drive {
   BlockId, Drive, Refusal, has_same_files, has_same_wear, is_erased, next_survivor_has_a_place,
 }
+
+const max_take_backs = 3
+
+type TakeBacks = Int where 0 <= it <= max_take_backs
 
 // What the next choice of a block means.
 pub type Step =
@@ -14,11 +18,23 @@ pub type Step =
   // The drive itself doesn't change until every survivor has a destination.
   | moving(from: BlockId, destinations: List<BlockId>)
 
+// Why a choice of a block, or a take-back, was refused.
+pub type Objection =
+  | bad_choice(Refusal)
+  | no_take_backs_left
+  | nothing_to_take_back
+  // A drive that's out never changes, so the write that put it out has to stand.
+  | drive_went_out
+
 pub type Play {
   pub readonly game: Game,
   pub readonly step: Step = :placing,
-  // Why the last choice was refused, if it was.
-  pub readonly refusal: Refusal? = none,
+  // Why the last choice or take-back was refused, if it was.
+  pub readonly refusal: Objection? = none,
+  // The game just before the latest move, unless that has been taken back. A move is a write that
+  // was taken, or an erase that was finished.
+  before_move: Game? = none,
+  pub readonly take_backs_left: TakeBacks = max_take_backs,
 }
   // An unfinished erase is an allowed one, with a survivor still to place.
   claim if @step is :moving(from, destinations) {
@@ -28,7 +44,7 @@ pub type Play {
   }
 
   // No other key writes, erases or wears anything.
-  claim every pub method except [choose] { @game.drive == old @game.drive }
+  claim every pub method except [choose, take_back] { @game.drive == old @game.drive }
 
 // The rules allow this block as the next choice.
 spec fn Play.allows(self, block: BlockId) -> Bool {
@@ -166,14 +182,31 @@ pub fn Play.choose(edit self, block: BlockId) {
       == old @game.drive.blocks[id].wear + Int(@game.drive.room(id) > old @game.drive.room(id))
   }
 
+  earlier = @game
   @refusal = none
   @step = apply(edit @game, @step, block) catch refusal {
-    @refusal = refusal
+    @refusal = :bad_choice(refusal)
     if @step is :warned(_) { :placing } else { @step }
   }
+
+  if @refusal is none and @step is :placing { @before_move = earlier }
 }
 
-// Carries out the choice of a block, and returns the next step.
+// Takes back the latest move. During an erase or a warning, it only cancels that.
+pub fn Play.take_back(edit self) {
+  if @step is not :placing { return @cancel() }
+  if @take_backs_left == 0 { return @refuse(:no_take_backs_left) }
+  earlier = @before_move else return @refuse(:nothing_to_take_back)
+  if @game.has_gone_out_since(earlier) { return @refuse(:drive_went_out) }
+
+  (@game, @before_move, @refusal) = (earlier, none, none)
+  @take_backs_left -= 1
+}
+
+fn Play.refuse(edit self, objection: Objection) { @refusal = objection }
+
+// Carries out the choice of a block, and returns the next step, which is :placing if that made a
+// move.
 fn apply(edit game: Game, step: Step, block: BlockId) -> Step {
   match step {
     :placing | :warned(_) => {

@@ -1,9 +1,22 @@
 import ./level { Level }
+import ./rules/history { History }
 import ./rules/planner
 import ./rules/rival
 
 // The trick is to play as Sorter does, and park cold files in every worn block.
 pub type Strategy = trick | by_job
+
+// Does what these keys do in a game.
+fn Play.press(edit self, keys: Str) {
+  for key in keys.bytes {
+    match key {
+      'e' => @start_erase()
+      'u' => @take_back()
+      '\x1b' => @cancel()
+      else => @choose(key - '1')
+    }
+  }
+}
 
 // Plays a whole game. Returns it, and the keys that were pressed.
 pub fn played(strategy: Strategy, level: Level, puzzle: Int) -> (Game, Text) {
@@ -15,8 +28,8 @@ pub fn played(strategy: Strategy, level: Level, puzzle: Int) -> (Game, Text) {
       :by_job => planner.turn_keys(drive, play.game.history.incoming())
     }
 
-    for key in keys.bytes {
-      if key == 'e' { play.start_erase() } else { play.choose(key - '1') }
+    for key in keys.chars {
+      play.press("{key}")
       expect play.refusal is none
     }
 
@@ -37,4 +50,90 @@ test "of the first 100 puzzles with deletes, the trick wins few, and grouping by
   (trick, by_job) = (wins(:trick, level), wins(:by_job, level))
   expect trick <= 30 and by_job >= 50
   expect (trick, by_job) == in_readme
+}
+
+fn play_after(keys: Str, level: Level = :print_shop, puzzle: Int = 3) -> Play {
+  var play = Play.new(Game.new(level, puzzle))
+  play.press(keys)
+  play
+}
+
+// A workload can't be compared, so this has the rest of what a player could notice.
+data State {
+  drives: List<Drive>,
+  history: History,
+  rounds: Int,
+  step: Step,
+  refusal: Objection?,
+  left: Int,
+}
+
+fn Play.state(self) -> State {
+  State {
+    drives: [@game.drive] + @game.opponents.map(opponent => opponent.drive),
+    history: @game.history,
+    rounds: @game.rounds,
+    step: @step,
+    refusal: @refusal,
+    left: @take_backs_left,
+  }
+}
+
+fn state_after(keys: Str) -> State { play_after(keys).state() }
+
+test "a take-back restores the game from before the latest write or erase" {
+  (move, between) = (each("2", "e122"), each("", "e\x1b", "e6\x1b", "e2\x1b"))
+  expect state_after("1111{move}{between}u") == State { ..state_after("1111"), left: 2 }
+}
+
+test "only the latest move can be taken back" {
+  keys = each("", "11u", "11ue1\x1b")
+  expect state_after("{keys}u") == State { ..state_after(keys), refusal: :nothing_to_take_back }
+}
+
+test "a fourth take-back is refused" {
+  keys = "1u1u1u" + each("", "1")
+  expect state_after("{keys}u") == State { ..state_after(keys), refusal: :no_take_backs_left }
+}
+
+// On Film studio's puzzle 1, the last of these gives the warning.
+const until_warned = "123456123456123456123456"
+
+test "during an erase or a warning, a take-back only cancels it, even with none left" {
+  keys = each("", "1u1u1u") + each("1e", "1e6", "11e1", "11e11", "11e12", until_warned)
+  expect play_after(keys, :film_studio, 1).step is not :placing
+  expect play_after("{keys}u", :film_studio, 1).state()
+    == play_after("{keys}\x1b", :film_studio, 1).state()
+}
+
+test "the write that put the player out can't be taken back, even once the rivals play on" {
+  var play = play_after("1111222233334444555566666", :weather, 1)
+  expect play.game.drive.is_dead()
+  for _ in 0..each(0, 1, 60) { play.play_on() }
+  out = play.state()
+  play.take_back()
+  expect play.state() == State { ..out, refusal: :drive_went_out }
+}
+
+test "the write that put a rival out can't be taken back, but any other move can" {
+  level = each(Level.print_shop, :film_studio)
+  (_, keys) = played(:by_job, level, 2)
+  var play = play_after("", level, 2), earlier = play.state(), standing = List<Int>()
+  for key in keys.chars {
+    play.press("{key}")
+    if play.step is not :placing { continue }
+
+    var undone = copy play
+    undone.take_back()
+    if undone.refusal is none {
+      expect undone.state() == State { ..earlier, left: 2 }
+    } else {
+      expect undone.state() == State { ..play.state(), refusal: :drive_went_out }
+      standing.push(play.game.rounds)
+    }
+
+    earlier = play.state()
+  }
+
+  expect standing == play.state().drives.map(drive => drive.writes).sorted()
 }
