@@ -50,6 +50,7 @@ fn handle_keys(edit play: Play) {
   }
 
   if ui.is_pressed(:char('e')) { play.start_erase() }
+  if ui.is_pressed(:char('u')) { play.take_back() }
   if ui.is_pressed(:escape) { play.cancel() }
 }
 
@@ -216,13 +217,14 @@ fn show_score(name: Str, drive: Drive, history: History) {
   ui.styled_text(runs, wraps: false)
 }
 
-fn keys_text(play: Play) -> Str {
+fn keys_text(play: Play) -> Text {
   if play.game.drive.is_dead() {
     return "a try the same writes again   n next puzzle   q menu"
   }
 
   match play.step {
-    :placing | :warned(_) => "1-6 write there   e erase a block   ? help   q menu"
+    :placing | :warned(_) =>
+      "1-6 write there   e erase a block   u take back ({play.take_backs_left})   ? help   q menu"
     :choosing_erase => "1-6 erase that block   Esc cancel"
     :moving(_, _) => "1-6 move it there   Esc cancel the whole erase"
   }

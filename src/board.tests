@@ -60,7 +60,7 @@ test "the board shows the drive, the incoming write, the history and the scores"
       You    10 written  0 moved  ■░░░♥3  ░■■■♥3  ■■··♥3  ····♥3  ····♥3  ····♥3
       Greedy 10 written  0 moved  ░■░■♥3  ░■■░♥3  ■■··♥3  ····♥3  ····♥3  ····♥3
       Sorter 10 written  0 moved  ░░■░♥3  ■■■·♥3  ░■■·♥3  ····♥3  ····♥3  ····♥3
-      1-6 write there   e erase a block   ? help   q menu
+      1-6 write there   e erase a block   u take back (3)   ? help   q menu
       """.lines()
 }
 
@@ -111,7 +111,7 @@ test "there's no warning if the only erases that a write rules out would win not
 
 test "once the player is out, keys do nothing, and the rivals play on" {
   expect screen_after("{nearly_full}66").contains("The writes go on without you")
-  expect screen_after("{nearly_full}66e11") == screen_after("{nearly_full}66")
+  expect screen_after("{nearly_full}66ue11") == screen_after("{nearly_full}66")
 
   ending = screen_after("{nearly_full}66", seconds: 10)
   expect ending.contains("died after 24 writes: it had no room to use its last 18 erases.")
@@ -205,7 +205,7 @@ test "with no deletes, copying Greedy loses, copying Sorter ties, and careful pl
   expect win.lines().has("You win! You outlasted both rivals, by {careful - sorter} writes.")
 }
 
-// The hashes were recorded before any machine had deletes.
+// The hashes were recorded before any machine had deletes, and before the keys had u.
 test "the first four machines keep every screen of a whole game" {
   (level, recorded) = each(
     (Level.weather, "b92141aa4b587022"),
@@ -219,7 +219,8 @@ test "the first four machines keep every screen of a whole game" {
     session.send_keys("{key}")
     screen = session.render((edit provider) => with ui.View = edit provider { show(edit play) })
     expect not screen.text().contains("×")
-    hash.add(screen.text())
+    expect not screen.text().contains("e erase a block   ?")
+    hash.add(screen.text().replace("e erase a block   u take back (3)", "e erase a block"))
   }
 
   expect play.game.is_over() and codec.hex(hash.digest()[..8]) == recorded
@@ -268,7 +269,7 @@ test "deletes show in the drives, the history and a line of their own before any
       You     4 written  0 moved  ░░░■♥3  ····♥3  ····♥3  ····♥3  ····♥3  ····♥3
       Greedy  4 written  0 moved  ░░░■♥3  ····♥3  ····♥3  ····♥3  ····♥3  ····♥3
       Sorter  4 written  0 moved  ░░░■♥3  ····♥3  ····♥3  ····♥3  ····♥3  ····♥3
-      1-6 write there   e erase a block   ? help   q menu
+      1-6 write there   e erase a block   u take back (3)   ? help   q menu
       """.lines()
 }
 

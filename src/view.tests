@@ -36,7 +36,7 @@ test "the last puzzle is followed by the first" {
 
 test "leaving asks first, but only if there's a game to lose" {
   expect screen_after("11q").contains("Leave this game?")
-  expect screen_after("11q2e" + each("n", "\x1b")) == screen_after("11")
+  expect screen_after("11q2eu" + each("n", "\x1b")) == screen_after("11")
   expect screen_after("11qy") == screen_after("")
   expect screen_after("1q") == screen_after("")
   expect screen_after("{lose_quickly}q") == screen_after("")
@@ -52,7 +52,7 @@ test "the help fits the screen, and goes back to where it was opened" {
   keys = each("", "11", "11e1")
   expect screen_after("{keys}?").contains("When a block wears out, move them into it.")
   expect screen_after("{keys}?").contains("Esc back")
-  expect screen_after("{keys}?2" + each("\x1b", "\r", "?", "q")) == screen_after(keys)
+  expect screen_after("{keys}?2u" + each("\x1b", "\r", "?", "q")) == screen_after(keys)
 }
 
 test "the help explains deletes, and all of it shows on the smallest screen" {
@@ -81,7 +81,7 @@ test "a terminal that's too small pauses the game" {
 
 test "any keys are safe, and nothing is cut off" (puzzle: workload.Puzzle, seed: u32) {
   var app = App { puzzle }, session = ui.Session.new((78, 24)), rng = random.new(seed)
-  keys = "123456123456123456eee\x1b\x1banq?"
+  keys = "123456123456123456eee\x1b\x1banq?u"
   for _ in 0..150 {
     at = rng.below(keys.size)
     if app.play is none and keys[at] == 'q' { continue }
@@ -114,7 +114,7 @@ test "the player is shown every write and delete that the rivals are given" {
   puzzle = each(1, 2, 99_999)
   var app = App { puzzle }, session = ui.Session.new((78, 24)), rng = random.new(puzzle)
   app.start(each(Level.all))
-  keys = "123456123456123456ee\x1b"
+  keys = "123456123456123456ee\x1bu"
   var seen = Set<Text>()
   loop {
     screen = app.screen(edit session)
@@ -175,12 +175,13 @@ test "each key makes its own move and no other, and the screen shows the result"
   var app = App { puzzle }, session = ui.Session.new((78, 24)), rng = random.new(puzzle)
   app.start(level)
   var twin = Play.new(Game.new(level, puzzle))
-  keys = "123456123456123456eee\x1b07anuy "
+  keys = "123456123456123456eeee\x1b07anuy "
   while not twin.game.drive.is_dead() {
     at = rng.below(keys.size)
     match keys[at] {
       '1'..='6' => twin.choose(keys[at] - '1')
       'e' => twin.start_erase()
+      'u' => twin.take_back()
       '\x1b' => twin.cancel()
       else => {}
     }
@@ -205,7 +206,7 @@ test "each key makes its own move and no other, and the screen shows the result"
     expect twin.game.drive.is_dead() or rows[7].starts_with("{heading} {twin.file_in_hand()} ")
   }
 
-  expect twin.game.drive.moves > 0
+  expect twin.game.drive.moves > 0 and twin.take_backs_left < 3
 }
 
 test "grouping by job wins a game on each machine with deletes, through the real keys" {
@@ -237,4 +238,96 @@ test "a gives the same writes and deletes however I play, and n gives the machin
 
   session.send_keys("n")
   expect app.screen(edit session) == screen_after("n{key}", size: (78, 24))
+}
+
+// Starts puzzle 3 of Print shop.
+const print_shop = "nn5"
+
+// The smallest screen after these keys.
+fn small_screen(keys: Str) -> Text { screen_after(keys, size: (78, 24)) }
+
+// The same screen, with another number of take-backs left.
+fn with_left(screen: Str, left: Int) -> Text {
+  screen.replace("u take back (3)", "u take back ({left})")
+}
+
+// The same screen, with a message in place of the usual question.
+fn with_message(screen: Str, message: Str) -> Text {
+  expect screen.lines()[8] == "Write it to which block?"
+  screen.replace("Write it to which block?", message)
+}
+
+const stale = "░░░░░░░░"
+
+test "u takes back a write, and the arrival of the next with its deletes" {
+  slipped = small_screen("{print_shop}11")
+  expect slipped.contains("Write 3 ") and block_on(slipped, 0)[1..] == [stale, "ink.log", "", ""]
+
+  back = small_screen("{print_shop}11u")
+  expect back == with_left(small_screen("{print_shop}1"), 2)
+  expect back.contains("Write 2   ink.log") and back.lines()[9].count("menu.") == 4
+  expect back.count(" 1 written  0 moved  ■···♥3  ····♥3") == 3
+  expect block_on(back, 0)[1..] == ["card.pdf", "", "", ""]
+  expect back.lines()[23] == "1-6 write there   e erase a block   u take back (2)   ? help   q menu"
+
+  mended = small_screen("{print_shop}11u2")
+  expect mended.contains("Write 3 ") and mended.lines()[9].count("card.") == 3
+  expect block_on(mended, 0)[1..] == [stale, "", "", ""]
+  expect block_on(mended, 1)[1..] == ["ink.log", "", "", ""]
+}
+
+test "u takes back a whole erase, and nothing before it" {
+  erased = small_screen("{print_shop}1111e122")
+  expect block_on(erased, 0) == ["1 ♥♥", "", "", "", ""]
+  expect block_on(erased, 1)[1..] == ["ink.log", "menu.doc", "", ""]
+
+  back = small_screen("{print_shop}1111e122u")
+  expect back == with_left(small_screen("{print_shop}1111"), 2)
+  expect block_on(back, 0) == ["1 ♥♥♥", stale, stale, "ink.log", "menu.doc"]
+  expect block_on(back, 1) == ["2 ♥♥♥", "", "", "", ""]
+  expect back.contains("You     4 written  0 moved") and back.contains("Write 5   card.doc")
+  expect small_screen("{print_shop}1111e122uu") == with_message(back, "Nothing to take back.")
+}
+
+test "a canceled erase, a refused key and the help aren't moves" {
+  expect small_screen("{print_shop}1111e12u") == small_screen("{print_shop}1111")
+  expect small_screen("{print_shop}1111e12u1").contains("Block 1 is full.")
+
+  back = small_screen("{print_shop}1111e12u1?\x1bu")
+  expect back == with_left(small_screen("{print_shop}111"), 2)
+  expect back.contains("Write 4   menu.doc") and block_on(back, 0)[4] == ""
+}
+
+test "a game has three take-backs" {
+  start = small_screen(print_shop)
+  expect start.contains("u take back (3)")
+  expect small_screen("{print_shop}u") == with_message(start, "Nothing to take back.")
+
+  spent = with_left(start, 0)
+  expect small_screen("{print_shop}1u1u1u") == spent
+  expect small_screen("{print_shop}1u1u1uu") == with_message(spent, "No take-backs left.")
+
+  kept = small_screen("{print_shop}1u1u1uu1u")
+  expect kept == with_message(with_left(small_screen("{print_shop}1"), 0), "No take-backs left.")
+  expect block_on(kept, 0)[1] == "card.pdf"
+}
+
+test "each new game has three again, and nothing to take back" {
+  lost = "11u1u1u" + lose_quickly[1..]
+  (keys, fresh) =
+    each(("{print_shop}1u1u1uu1uqy5", print_shop), ("{lost}a", "1"), ("{lost}n", "n1"))
+  expect small_screen(keys) == small_screen(fresh) and small_screen(keys).contains("back (3)")
+  expect small_screen("{keys}u") == with_message(small_screen(fresh), "Nothing to take back.")
+}
+
+test "u only dismisses the warning, which then comes again" {
+  waiting = "6" + "123456".repeat(3) + "12345"
+  warned = small_screen("{waiting}6")
+  expect warned.lines()
+    .has("After that, only a delete could make room to erase. Press e, or 6 to insist.")
+
+  dismissed = small_screen("{waiting}6u")
+  expect dismissed == small_screen(waiting)
+  expect dismissed.contains("Write 24 ") and dismissed.contains("u take back (3)")
+  expect small_screen("{waiting}6u6") == warned
 }
