@@ -357,3 +357,48 @@ test "a delete that comes one write later finds the drive out, and leaves it as 
   played.play_on()
   expect played.opponents.all(opponent => not game.live_files(opponent.drive).has("ink.log"))
 }
+
+test "a write that needed the warning needs it again once it's taken back" {
+  script = "{before_last_page} c-a"
+  for keys in ["", "6", "66"] {
+    expect scripted_screen(:print_shop, script, "{nearly_full}66u{keys}")
+      == scripted_screen(:print_shop, script, "{nearly_full}{keys}").replace("back (3)", "back (2)")
+  }
+}
+
+test "u says so if the latest write put a rival out, and uses no take-back" {
+  keys = keys_copying(:sorter, 6, :weather, puzzle: 2)
+  var play = Play.new(Game.new(:weather, 2)), session = ui.Session.new((78, 24)), pressed = 0
+  while not play.game.opponents[0].drive.is_dead() {
+    session.send_keys(keys[pressed..pressed + 1])
+    _ = session.render((edit provider) => with ui.View = edit provider { show(edit play) })
+    pressed += 1
+  }
+
+  var expected = screen_after(keys[..pressed], puzzle: 2).lines().map(line => copy line)
+  expect expected[21].starts_with("Greedy 59 written") and expected[21].ends_with("out")
+  expected[8] = "That write put a drive out, so it can't be taken back."
+  expect screen_after("{keys[..pressed]}u", puzzle: 2) == expected.join("\n")
+}
+
+// Presses these keys one at a time, and returns the screen after each.
+fn Play.screens(edit self, keys: Str) -> List<Text> {
+  var session = ui.Session.new((78, 24)), screens = List<Text>()
+  for key in keys.chars {
+    session.send_keys("{key}")
+    screen = session.render((edit provider) => with ui.View = edit provider { show(edit self) })
+    screens.push(screen.text())
+  }
+
+  screens
+}
+
+test "after three writes are taken back and made again, every screen is as it would have been" {
+  keys = keys_copying(:sorter, 6, :weather, puzzle: 2)
+  var plain = Play.new(Game.new(:weather, 2)), redone = Play.new(Game.new(:weather, 2))
+  for key in keys[..3].chars { _ = redone.screens("{key}u{key}") }
+
+  expected = plain.screens(keys)[3..].map(screen => screen.replace("back (3)", "back (0)"))
+  expect redone.screens(keys[3..]) == expected and redone.take_backs_left == 0
+  expect redone.game.opponents.map(opponent => opponent.drive.writes) == [59, 72]
+}

@@ -1,7 +1,9 @@
+import random
 import ./level { Level }
 import ./rules/history { History }
 import ./rules/planner
 import ./rules/rival
+import ./workload
 
 // The trick is to play as Sorter does, and park cold files in every worn block.
 pub type Strategy = trick | by_job
@@ -136,4 +138,65 @@ test "the write that put a rival out can't be taken back, but any other move can
   }
 
   expect standing == play.state().drives.map(drive => drive.writes).sorted()
+}
+
+// Splits a game's keys into its moves.
+fn moves_of(keys: Str, level: Level, puzzle: Int) -> List<Text> {
+  var play = play_after("", level, puzzle), moves = List<Text>(), move = ""
+  for key in keys.chars {
+    play.press("{key}")
+    move.push_char(key)
+    if play.step is :placing { moves.push(replace(edit move, "")) }
+  }
+
+  moves
+}
+
+test "any move that's taken back and made again leaves the rest of the game as it was" (
+  level: Level,
+  puzzle: workload.Puzzle,
+  seed: u32,
+) {
+  var plain = play_after("", level, puzzle), redone = copy plain, rng = random.new(seed)
+  for move in moves_of(played(:trick, level, puzzle).1, level, puzzle) {
+    plain.press(move)
+    redone.press(move)
+    if rng.below(20) == 0 {
+      redone.press("u")
+      redone.press(if redone.refusal is none { move } else { "\x1b" })
+    }
+
+    expect State { ..redone.state(), left: 3 } == plain.state()
+  }
+}
+
+// The model never goes back. It keeps the keys that still count, and plays them from the start.
+test "any keys leave the game that the moves still standing would make" (
+  level: Level,
+  puzzle: workload.Puzzle,
+  seed: u32,
+) {
+  var play = play_after("", level, puzzle), rng = random.new(seed)
+  var standing = List<Text>(), unfinished = "", has_moved = false, taken_back = 0
+  keys = "123456123456eee\x1buu"
+  for _ in 0..60 {
+    at = rng.below(keys.size)
+    (key, was) = (keys[at..at + 1], play.state())
+    play.press(key)
+    if play.game.drive.is_dead() { break }
+
+    if key == "u" and was.step is :placing and has_moved and taken_back < 3 {
+      _ = standing.pop()
+      (has_moved, taken_back) = (false, taken_back + 1)
+    } else if play.state().drives != was.drives {
+      standing.push(unfinished + key)
+      has_moved = true
+    }
+
+    unfinished = if play.step is :placing { "" } else { unfinished + key }
+    if key == "u" {
+      replayed = play_after(standing.join(""), level, puzzle).state()
+      expect State { ..play.state(), refusal: none } == State { ..replayed, left: 3 - taken_back }
+    }
+  }
 }
