@@ -46,6 +46,50 @@ pub type Play {
   // No other key writes, erases or wears anything.
   claim every pub method except [choose, take_back] { @game.drive == old @game.drive }
 
+  // Only a move gives something to take back.
+  claim every pub method except [choose, take_back] { identical(@before_move, old @before_move) }
+
+  // Any drive that was out before the latest move is still as it was.
+  claim if @before_move is some(earlier) {
+    earlier.level == @game.level
+      and earlier.puzzle == @game.puzzle
+      and keeps_drives_that_are_out(@game, earlier)
+  }
+
+  // No key changes the puzzle, or a drive that's out.
+  claim every pub method {
+    @game.level == old @game.level
+      and @game.puzzle == old @game.puzzle
+      and keeps_drives_that_are_out(@game, old @game)
+  }
+
+  // Nothing gives a take-back, and a game never goes back, by a write or by a heart, without using
+  // one.
+  claim every pub method {
+    @take_backs_left <= old @take_backs_left
+      and if @take_backs_left == old @take_backs_left {
+        @game.rounds >= old @game.rounds and every id: BlockId {
+          @game.drive.blocks[id].wear >= old @game.drive.blocks[id].wear
+        }
+      }
+  }
+
+  claim every pub method except [take_back] { @take_backs_left == old @take_backs_left }
+
+spec fn keeps_drives_that_are_out(now: Game, earlier: Game) -> Bool {
+  (now.drive == earlier.drive or not earlier.drive.is_dead())
+    and every at, opponent in earlier.opponents {
+      now.opponents[at].drive == opponent.drive or not opponent.drive.is_dead()
+    }
+}
+
+// Some drive has no move now, and had one earlier.
+spec fn has_put_out(now: Game, earlier: Game) -> Bool {
+  (earlier.drive.has_move() and not now.drive.has_move()) or any at, opponent in earlier.opponents {
+    opponent.drive.has_move() and not now.opponents[at].drive.has_move()
+  }
+}
+
 // The rules allow this block as the next choice.
 spec fn Play.allows(self, block: BlockId) -> Bool {
   match @step {
@@ -110,7 +154,11 @@ pub proof fn player_is_never_stuck(play: Play) {
   }
 }
 
-pub fn Play.new(take game: Game) -> Play { Play { game } }
+pub fn Play.new(take game: Game) -> Play {
+  claim result.take_backs_left == 3 and result.before_move is none
+
+  Play { game }
+}
 
 // The player's drive, with the moves of any unfinished reclaim.
 pub fn Play.shown_drive(self) -> Drive {
@@ -182,6 +230,13 @@ pub fn Play.choose(edit self, block: BlockId) {
       == old @game.drive.blocks[id].wear + Int(@game.drive.room(id) > old @game.drive.room(id))
   }
 
+  // A choice that changes the drive is a move, and is then the one to take back.
+  claim if @game.drive == old @game.drive {
+    identical(@before_move, old @before_move)
+  } else {
+    @before_move is some(game) and identical(game, old @game)
+  }
+
   earlier = @game
   @refusal = none
   @step = apply(edit @game, @step, block) catch refusal {
@@ -194,6 +249,20 @@ pub fn Play.choose(edit self, block: BlockId) {
 
 // Takes back the latest move. During an erase or a warning, it only cancels that.
 pub fn Play.take_back(edit self) {
+  claim if old @step is not :placing {
+    identical(self, Play { ..old self, step: :placing, refusal: none })
+  } else if old @take_backs_left == 0 {
+    identical(self, Play { ..old self, refusal: :no_take_backs_left })
+  } else if old @before_move is some(game) {
+    if has_put_out(old @game, game) {
+      identical(self, Play { ..old self, refusal: :drive_went_out })
+    } else {
+      identical(self, Play { game, take_backs_left: old @take_backs_left - 1 })
+    }
+  } else {
+    identical(self, Play { ..old self, refusal: :nothing_to_take_back })
+  }
+
   if @step is not :placing { return @cancel() }
   if @take_backs_left == 0 { return @refuse(:no_take_backs_left) }
   earlier = @before_move else return @refuse(:nothing_to_take_back)
