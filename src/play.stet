@@ -5,6 +5,8 @@ import ./rules/drive {
   BlockId, Drive, Refusal, has_same_files, has_same_wear, is_erased, next_survivor_has_a_place,
 }
 
+part proofs/play
+
 const max_take_backs = 3
 
 type TakeBacks = Int where 0 <= it <= max_take_backs
