@@ -37,11 +37,17 @@ It needs a terminal of at least 78 columns and 24 rows.
 | 1 to 6 | In the menu, choose a machine. Each has its own files and habits |
 | 1 to 6 | Write the incoming file to that block |
 | e, then 1 to 6 | Erase that block, after you've chosen a block for each page that's alive in it |
-| Esc | Take back an unfinished erase |
+| Esc | Cancel an unfinished erase |
+| u | Take back your latest write or erase, up to three times in a game |
 | a | After a game, try the same writes again |
 | n | After a game or in the menu, go to the next puzzle |
 | ? | Show the rules and some tips |
 | q | Go back to the menu, or quit from it |
+
+After u, all three drives, the history and the incoming write are as they were just before that move.
+It never goes back two moves in a row, and each new game has three take-backs. During an erase or a
+warning, it does just what Esc does, and uses none. A drive that's out never changes, so a write that
+put one out, yours or a rival's, can't be taken back.
 
 ## What's proved
 These hold for every level, every puzzle and any choices that you make.
@@ -54,7 +60,7 @@ These hold for every level, every puzzle and any choices that you make.
   and no sooner. A delete moves no other file, frees no page, adds no wear and scores nothing, and a
   drive with no copy is unchanged.
 - **Wear.** Each erase adds exactly one unit of wear to its block, and none to any other. Writing,
-  moving pages and taking back an erase add none. A rival's turn adds one unit for each erase that
+  moving pages and canceling an erase add none. A rival's turn adds one unit for each erase that
   it makes, and takes none away.
 - **The same writes.** The incoming writes are the puzzle's, in order and with none dropped, and the
   history is the puzzle's latest writes, up to the incoming one. All three drives start empty and
@@ -66,6 +72,12 @@ These hold for every level, every puzzle and any choices that you make.
   block is worn out or empty, or the others have no room for its survivors. A survivor can go to any
   other block that has room, and the erase can always be finished. A refused choice changes no
   drive, score or history.
+- **Take-backs.** A take-back restores the whole game to just before your latest write or erase. If
+  you make that move again, only the number left differs, and it has no say in what a later choice
+  of a block does. A game starts with three, each take-back uses one, and nothing gives one back.
+  One is refused exactly when none is left, there's been no move since the start or the last
+  take-back, or a drive has gone out since just before that move. A refusal changes only the
+  message. During an erase or a warning, it only cancels that.
 - **The end.** A drive is dead exactly when it has no write or erase left after the incoming write's
   deletes, and from then on it never changes. You or a rival win exactly when all three are dead and
   the winner's took more writes than both others. Otherwise it ends in a tie among all who have the
@@ -79,8 +91,8 @@ The compiler also checks that the rivals' code can't import the levels or the wo
 port, and that a rival moves pages only by erasing, and never deletes a file.
 
 ### Where the proofs stop
-- They start at the choice of a block, and end at the state of the game. Reading the keys and
-  drawing the screen are only tested.
+- They start at the choice of a block or a take-back, and end at the state of the game. Reading the
+  keys and drawing the screen are only tested.
 - The puzzle's writes and deletes are whatever its workload makes when it's run alone. The proofs
   assume that it doesn't panic. That, and that they suit the level, is only tested.
 - The sizes, such as 6 blocks, 3 erases and 28 writes of history, are constants that the claims
@@ -92,6 +104,8 @@ port, and that a rival moves pages only by erasing, and never deletes a file.
   deleted and all of the history that the rivals get. That's checked after each key of some whole
   games on every level.
 - The words of the verdict, for every order of finishing, and of the warning and the guess.
+- The messages that u gives, the number left on the screen, and that a, n and the menu each start a
+  new game with three.
 - The writes and deletes that each level makes, and the guess of how long a page will live.
 - Each rival's habits, that careful play can beat both on the first four machines, and the counts
   above for the other two. No puzzle is promised to be winnable.
