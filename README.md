@@ -50,7 +50,7 @@ warning, it does just what Esc does, and uses none. A drive that's out never cha
 put one out, yours or a rival's, can't be taken back.
 
 ## What's proved
-These hold for every level, every puzzle and any choices that you make.
+These hold for every machine, every puzzle and any choices that you make.
 
 - **Files.** Each of the three drives has exactly one current copy of every file that it has taken
   and not since seen deleted, and none of any other. A write goes to the block that you chose, and
@@ -73,40 +73,41 @@ These hold for every level, every puzzle and any choices that you make.
   other block that has room, and the erase can always be finished. A refused choice changes no
   drive, score or history.
 - **Take-backs.** A take-back restores the whole game to just before your latest write or erase. If
-  you make that move again, only the number left differs, and it has no say in what a later choice
-  of a block does. A game starts with three, each take-back uses one, and nothing gives one back.
-  One is refused exactly when none is left, there's been no move since the start or the last
-  take-back, or a drive has gone out since just before that move. A refusal changes only the
-  message. During an erase or a warning, it only cancels that.
-- **The end.** A drive is dead exactly when it has no write or erase left after the incoming write's
-  deletes, and from then on it never changes. You or a rival win exactly when all three are dead and
-  the winner's took more writes than both others. Otherwise it ends in a tie among all who have the
-  best score. The margin is between you and the best rival.
+  you make that move again, the game goes on as it would have, with one take-back fewer. A game
+  starts with three, and never gains any. During an erase or a warning, asking for one only cancels
+  that, and uses none.
+- **Refused take-backs.** At any other time, a take-back is refused exactly when none is left, you
+  haven't moved since the start or the last take-back, or your latest move put any drive out. A
+  refusal changes only the message.
+- **The end.** A drive is out exactly when it can neither write nor erase, even after the incoming
+  write's deletes. From then on it never changes. The game ends when all three are out. Whoever took
+  more writes than both others wins, and otherwise all who share the best score tie. The margin is
+  between you and the best rival.
 - **The warning.** A write has to be chosen twice exactly when you could still erase a block that
   has a stale page, and could never erase any block after it if nothing more were deleted.
 - **Heat.** Whether a file is hot, warm or cold, and its beat, follow from the history as NOTES.md
   says.
 
-The compiler also checks that the rivals' code can't import the levels or the workload, or use a
-port, and that a rival moves pages only by erasing, and never deletes a file.
+The compiler also checks that the rivals' code can't import the code that makes the writes, or reach
+outside the program. A rival moves pages only by erasing, and never deletes a file.
 
 ### Where the proofs stop
 - They start at the choice of a block or a take-back, and end at the state of the game. Reading the
   keys and drawing the screen are only tested.
-- The puzzle's writes and deletes are whatever its workload makes when it's run alone. The proofs
-  assume that it doesn't panic. That, and that they suit the level, is only tested.
+- The puzzle's writes and deletes are whatever its generator, the workload, makes when it's run
+  alone. It's only tested that the workload doesn't panic, and that its writes suit the machine.
 - The sizes, such as 6 blocks, 3 erases and 28 writes of history, are constants that the claims
   share with the code. Their values are only tested.
-- Nothing can stop someone from typing knowledge of a level, such as a file's name, into a rival.
+- Nothing can stop someone from typing knowledge of a machine, such as a file's name, into a rival.
 
 ## What's only tested
 - That each key makes its own move, and that the screen shows the drives, the scores, the files just
   deleted and all of the history that the rivals get. That's checked after each key of some whole
-  games on every level.
+  games on every machine.
 - The words of the verdict, for every order of finishing, and of the warning and the guess.
-- The messages that u gives, the number left on the screen, and that a, n and the menu each start a
-  new game with three.
-- The writes and deletes that each level makes, and the guess of how long a page will live.
+- The messages that u gives, the number left on the screen, and that u does nothing once you're out.
+  Also that a, n and the menu each start a new game with three.
+- The writes and deletes that each machine makes, and the guess of how long a page will live.
 - Each rival's habits, that careful play can beat both on the first four machines, and the counts
   above for the other two. No puzzle is promised to be winnable.
 - The menu, the help, the dialogs and putting the terminal back.
