@@ -34,3 +34,36 @@ Both are deliberate, and follow from NOTES.md.
 2. **Alt-u during an erase takes back the move before it too.** It counts as Esc and then u, while u
    alone would only cancel the erase. On Print shop, puzzle 3, press 1, 1, e, 1 and Alt-u. Write 2 is
    waiting again, and two take-backs are left. The move can be made again, but the take-back is spent.
+
+## 2027-01-07, again: the rivals, the endings and the terminal (8b46e83)
+**No bug found.**
+
+### What was tried
+- 810 whole games of the built program, on all six machines, in threes joined by a and n, starting
+  from puzzles that include 99,999 and those with the best, the worst and tied scores for the rivals.
+  After each of about 63,000 writes, both rivals' rows were compared with a model in another language
+  that got only the history on the screen. Their habits were copied from the code, so this shows that
+  they use nothing else and are drawn rightly, and not that the habits are good ones.
+- In the same games: the colors of the pages and the history, each frame while the rivals play on,
+  the reason that the drive died, and the verdict, which came up in all nine of its wordings.
+- Both rivals to the end of all 99,999 puzzles on every machine. They score from 48 to 96.
+- While the rivals play on: the help, a terminal that shrinks, a stopped process, a terminal that
+  isn't read, stray keys, a, n and q. Game keys behind the help and the question on leaving, in each
+  step of a turn. Ctrl-C and three signals on four screens. NO_COLOR, and dumb or unset TERM. 1,000
+  short games in one sitting, which ended at 3.5 MB.
+- The write that ends all erasing with no warning, as write 73 does if you copy Sorter on Weather
+  station, puzzle 1. It costs nothing, unless a delete is coming: just four pages are free by then, so
+  any block would end erasing, and an erase first would win no page back.
+
+### For the owner to decide
+1. **Some puzzles can't be won, and a perfect game is told that "one more write would win".** A drive
+   can take at most 96 writes, and Sorter takes all 96 on 785 puzzles of Print shop (the first is 134)
+   and 8 of Film studio (the first is 1442). You settled that no puzzle is promised to be winnable,
+   but the question then said that a search had won every game that it tried, and these two machines
+   came later. On Print shop, puzzle 134, type these two lines:
+
+       11112222333e11e21341144224e35252656633335e3333e4e5634e6e344435e1e255
+       35663366111e4e522122e64444e25555662626e11e4e5111444e642552556666
+
+   You have 96 written and 0 moved, with every block worn. The verdict is "You outlasted Greedy. You
+   tied with Sorter, so one more write would win.", which invites another try that can't do better.
