@@ -132,6 +132,47 @@ test "a tie isn't a win" {
   expect screen_after(keys, puzzle: 32).contains("You outlasted Greedy. You tied with Sorter")
 }
 
+// The two lines that end the game of these keys, once all three drives have these scores.
+fn ending_of(level: Level, puzzle: Puzzle, keys: Str, scores: (Int, Int, Int)) -> (Text, Text) {
+  lines = screen_after(keys, puzzle, seconds: 1, level: level).lines()
+  expect lines[20].starts_with("You    {scores.0} written") and lines[20].ends_with("out")
+  expect lines[21].starts_with("Greedy {scores.1} written") and lines[21].ends_with("out")
+  expect lines[22].starts_with("Sorter {scores.2} written") and lines[22].ends_with("out")
+  (lines[7], lines[8])
+}
+
+test "a perfect game that's tied is told that no drive can do better" {
+  shop = "11112222333e11e21341144224e35252656633335e3333e4e5634e6e344435e1e255"
+    + "35663366111e4e522122e64444e25555662626e11e4e5111444e642552556666"
+  studio = "11112232243343555e3566663e633e534455565e333e533555e45444466e444e3e56"
+    + "3e1e24343e613551e4155412424226e16e2661111e62e1222111166664e22222"
+  (level, puzzle, keys, greedy) =
+    each((Level.print_shop, 134, shop, 84), (Level.film_studio, 1442, studio, 77))
+
+  (cause, told) = ending_of(level, puzzle, keys, scores: (96, greedy, 96))
+  expect cause == "Your drive died after 96 writes: every block is full and worn out."
+  expect told == "You outlasted Greedy. You tied with Sorter, and no drive can do better."
+}
+
+test "a tie at 95 is told that one more write would win, and that write does" {
+  tie = "1111222233343e1e24455e3451516661162233332e52555e6e2e35666e52e4e16442"
+    + "44122113133555e4e6e11544e54466665155513e221e4e6426e3666233323444"
+  expect ending_of(:print_shop, 42, tie, scores: (95, 83, 95)).1
+    == "You outlasted Greedy. You tied with Sorter, so one more write would win."
+
+  win = "1213212424454e22561e426542646e152143e6143131e336e1e436e5351e2352156e"
+    + "32315612332e646e5e23446525e14526e4156212e3e613e51453564356436564"
+  expect ending_of(:print_shop, 42, win, scores: (96, 83, 95)).1
+    == "You win! You outlasted both rivals, by 1 write."
+}
+
+test "a rival's perfect game wins as any other does" {
+  keys = "1231214142e1415261564153e2216562323e6662e36363e4e24e1e63412163e52164"
+    + "e3216345633e12e45354e2121524e5e611426465e32e4563455633344e545555"
+  expect ending_of(:print_shop, 134, keys, scores: (95, 84, 96)).1
+    == "You outlasted Greedy. Sorter wins, 1 write ahead of you."
+}
+
 test "outlasting one rival isn't a win" {
   keys = "111212332334244e111114e1566e2555111162e62226666e33333e44444e33"
     + "3e6336666e44444e6e56666555e4454e2422224e55555e22222e5555e353333"
