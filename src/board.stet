@@ -147,6 +147,12 @@ fn show_ending(game: Game) {
 }
 
 fn verdict(game: Game, outcome: Outcome) -> Text {
+  // Only a tie for first says what more could be done, and it goes by the limit that Drive claims.
+  claim result.ends_with(", so one more write would win.")
+    == (outcome is :tied(_, 0) and game.drive.writes < 96)
+  claim result.ends_with(", and no drive can do better.")
+    == (outcome is :tied(_, 0) and game.drive.writes == 96)
+
   beaten = game.outlasted().map(rival => "You outlasted {rival.title}. ").join("")
   match outcome {
     :won(margin) => "You win! You outlasted both rivals, by {margin.with_noun("write", "writes")}."

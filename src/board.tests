@@ -187,7 +187,8 @@ test "a tie between the rivals isn't a win for either" {
 }
 
 test "in every order of finishing, the verdict names all who came first, and only one can win" {
-  (player, greedy, sorter) = (each(0..3), each(0..3), each(0..3))
+  scores = [24, 28, 32, 94, 95, 96]
+  (player, greedy, sorter) = (each(scores), each(scores), each(scores))
   var play = Play.new(game.finished_game(player, greedy, sorter))
   var session = ui.Session.new((78, 24))
   screen = session.render((edit provider) => with ui.View = edit provider { show(edit play) })
@@ -199,11 +200,16 @@ test "in every order of finishing, the verdict names all who came first, and onl
   expect line.contains(" tie") == is_tie
   expect line.contains("You win") == (player == best and not is_tie)
   expect line.contains("You tied") == (player == best and is_tie)
-  expect line.contains(" {4 * (best - player)} writes ahead") == (player < best)
+  expect line.contains(" {(best - player).with_noun("write", "writes")} ahead") == (player < best)
+  expect line.contains("one more write would win") == (player == best and is_tie and best < 96)
+  expect line.contains("no drive can do better") == (player == best and is_tie and best == 96)
   for (name, score) in [("Greedy", greedy), ("Sorter", sorter)] {
     expect line.contains("{name} wins") == (score == best and not is_tie)
     expect line.replace("You outlasted {name}.", "").contains(name) == (score == best)
   }
+
+  color: Color = if player == best and not is_tie { :green } else { :yellow }
+  expect screen.runs()[8] == [run(line.pad_end(78), Style { color, bold: true })]
 }
 
 // The keys for a whole game that copies a rival, apart from how often it parks cold files.

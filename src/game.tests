@@ -130,24 +130,26 @@ test "the writes and the rivals' scores don't depend on when the player goes out
   expect player_scores.size > 1
 }
 
-// A drive that died after winning back this many blocks.
-fn dead_drive(erases: Int) -> Drive {
+// A drive that died after this many writes, from 24 to 96.
+fn dead_drive(score: Int) -> Drive {
   var drive = Drive.new()
-  for id in 0..erases {
-    for _ in 0..pages_per_block { drive.write("hot", id) }
+  before_last_filling = score - block_count * pages_per_block
+  while drive.writes < before_last_filling {
+    id = drive.blocks.find_where(block => not block.is_worn_out()) else panic("a heart is left")
+    for _ in 0..min(pages_per_block, before_last_filling - drive.writes) { drive.write("hot", id) }
+    drive.delete(["hot"])
+    drive.reclaim(id, [])
   }
 
-  for id in reverse 0..block_count {
-    if id < erases { drive.reclaim(id, []) }
-    for page in 0..pages_per_block {
-      drive.write(if page == 0 { "hot" } else { "cold {id} {page}" }, id)
-    }
+  for id in block_ids {
+    for page in 0..pages_per_block { drive.write("cold {id} {page}", id) }
   }
 
+  expect drive.is_dead() and drive.writes == score
   drive
 }
 
-// A finished game, in which each score is 24 and then 4 for each of that player's erases.
+// A finished game with these scores.
 pub fn finished_game(player: Int, greedy: Int, sorter: Int) -> Game {
   Game {
     ..Game.new(:weather, 1),
