@@ -19,6 +19,9 @@
 8. If I take a move back and make it again, the game goes on exactly as if I'd never pressed u, apart
    from the number left.
 9. No game has more than three take-backs.
+10. No drive ever takes more than 96 writes.
+11. The verdict says that one more write would win only if my score is below 96, and that no drive
+    can do better only if it's 96.
 
 ## Other rules
 - A file is one page.
@@ -44,6 +47,9 @@
   doesn't say "ever".
 - The score is the number of incoming writes taken. Moved pages don't count, and a tie isn't a win,
   for the player or for a rival. The verdict names everyone who shares the best score.
+- If the player shares the best score, the verdict ends ", and no drive can do better." when that's
+  96, and ", so one more write would win." when it's less, whether or not the puzzle allows that
+  write. Either is a tie, in a tie's color.
 - When the player's drive dies, the rivals play on with the same writes until theirs do.
 - The history is the last 28 writes, including the incoming one. A game starts with an empty drive
   and a full history. A delete is a × in its file's row, in the column of the write that it came

@@ -4,7 +4,9 @@ import extra/tui { Color, Run, Style }
 import ./game { Game, Outcome }
 import ./look { alarm, digit_keys, heat_style, muted, name_width, run, strong, timeline }
 import ./play { Objection, Play }
-import ./rules/drive { BlockId, Drive, Page, Refusal, block_ids, max_wear, pages_per_block }
+import ./rules/drive {
+  BlockId, Drive, Page, Refusal, block_ids, max_wear, max_writes, pages_per_block,
+}
 import ./rules/history { History, window }
 import ./rules/rival { Rival }
 
@@ -158,6 +160,8 @@ fn verdict(game: Game, outcome: Outcome) -> Text {
     :won(margin) => "You win! You outlasted both rivals, by {margin.with_noun("write", "writes")}."
     :lost(winner, margin) =>
       "{beaten}{winner.title} wins, {margin.with_noun("write", "writes")} ahead of you."
+    :tied(leaders, 0) if game.drive.writes == max_writes =>
+      "{beaten}You tied with {titles(leaders)}, and no drive can do better."
     :tied(leaders, 0) => "{beaten}You tied with {titles(leaders)}, so one more write would win."
     :tied(leaders, margin) =>
       "{titles(leaders)} tie, {margin.with_noun("write", "writes")} ahead of you."

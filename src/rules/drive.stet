@@ -9,6 +9,9 @@ pub const pages_per_block = 4
 // A block with this much wear is worn out. It can be filled once more, but not erased again.
 pub const max_wear = 3
 
+// The best score that there can be. It spends every page of every filling on an incoming write.
+pub const max_writes = block_count * pages_per_block * (max_wear + 1)
+
 pub type BlockId = Int where 0 <= it < block_count
 pub type Wear = Int where 0 <= it <= max_wear
 
