@@ -1,10 +1,5 @@
 # Notes
 
-## Open questions
-- Should u take back a write that put a drive out, yours or a rival's? The ticket for u restores all
-  three drives, but rule 7 says that a drive that's out never changes, and the ticket doesn't lift
-  it. So for now that one write stands, even if it's the slip that ended your game.
-
 ## Rules that must always hold
 1. A drive has exactly one current copy of each file that it has taken and not since seen deleted,
    and none of any other.
@@ -15,7 +10,8 @@
 5. All three of us get the same writes, and the same deletes at the same point, on the same drive,
    under the same rules.
 6. A move that's refused changes nothing, and my game ends only when I have no move left.
-7. A drive that's out never changes.
+7. A drive that's out never changes, so a write that put one out, mine or a rival's, can't be taken
+   back.
 8. If I take a move back and make it again, the game goes on exactly as if I'd never pressed u, apart
    from the number left.
 9. No game has more than three take-backs.
@@ -69,7 +65,7 @@
 - A write comes with the deletes of at most one job, so it deletes at most four files.
 - On puzzles 1 to 100 of each of those two, playing as Sorter does and parking cold files in every
   worn block wins at most 30. Some other way, which uses only what the screen shows, wins at least 50.
-- No puzzle is promised to be winnable.
+- No puzzle is promised to be winnable, on any of the six machines.
 - Sorter moves a block of cold files into its first worn-out block only, so that it can be beaten.
 - A move is a write that was taken, or an erase that was finished. A refused key, a canceled erase or
   a look at the help isn't one.
@@ -83,5 +79,6 @@
   does nothing.
 - Wherever the line of keys says "e erase a block", "u take back (3)" follows, with the number left.
 - Nothing is saved between runs.
-- Alt with a digit or u is Esc and then that key.
+- Alt with a digit or u is Esc and then that key, also during an erase. So there Alt-u cancels the
+  erase, and then asks to take back the move before it.
 - In a terminal that's too small, the game waits, and only Ctrl-C works.

@@ -298,6 +298,10 @@ test "a canceled erase, a refused key and the help aren't moves" {
   expect back.contains("Write 4   menu.doc") and block_on(back, 0)[4] == ""
 }
 
+test "Alt-u is Esc and then u, also during an erase" {
+  expect small_screen("{print_shop}11e1\x1bu") == with_left(small_screen("{print_shop}1"), 2)
+}
+
 test "a game has three take-backs" {
   start = small_screen(print_shop)
   expect start.contains("u take back (3)")
