@@ -16,6 +16,9 @@ together, and take more writes than two automatic players who get the same ones.
 Hearts are the erases that a block has left, and ░ is a stale page. The number beside a file is a
 guess, from its history, of how many more writes that copy will live.
 
+A drive takes at most 96 writes: six blocks of four pages, each filled four times. A rival sometimes
+takes all 96, so a few puzzles can at best be tied.
+
 On two of the machines, Print shop and Film studio, a write can arrive with deletes of other files.
 Their pages go stale at once, and the history marks them with ×. Files whose names start alike are
 deleted together, so they belong together. Of puzzles 1 to 100, these two ways of playing win:
@@ -83,6 +86,9 @@ These hold for every machine, every puzzle and any choices that you make.
   write's deletes. From then on it never changes. The game ends when all three are out. Whoever took
   more writes than both others wins, and otherwise all who share the best score tie. The margin is
   between you and the best rival.
+- **The best score.** No drive ever takes more than 96 writes. The verdict ends with "one more write
+  would win" exactly when it reports your tie for first at less than 96, and with "no drive can do
+  better" exactly when it reports one at 96. That doesn't show that the puzzle allows one more write.
 - **The warning.** A write has to be chosen twice exactly when you could still erase a block that
   has a stale page, and could never erase any block after it if nothing more were deleted.
 - **Heat.** Whether a file is hot, warm or cold, and its beat, follow from the history as NOTES.md
@@ -92,8 +98,9 @@ The compiler also checks that the rivals' code can't import the code that makes 
 outside the program. A rival moves pages only by erasing, and never deletes a file.
 
 ### Where the proofs stop
-- They start at the choice of a block or a take-back, and end at the state of the game. Reading the
-  keys and drawing the screen are only tested.
+- They start at the choice of a block or a take-back, and end at the state of the game and those two
+  endings of the verdict. Reading the keys and drawing the screen, which includes handing the game's
+  result to the verdict, are only tested.
 - The puzzle's writes and deletes are whatever its generator, the workload, makes when it's run
   alone. It's only tested that the workload doesn't panic, and that its writes suit the machine.
 - The sizes, such as 6 blocks, 3 erases and 28 writes of history, are constants that the claims
@@ -104,7 +111,8 @@ outside the program. A rival moves pages only by erasing, and never deletes a fi
 - That each key makes its own move, and that the screen shows the drives, the scores, the files just
   deleted and all of the history that the rivals get. That's checked after each key of some whole
   games on every machine.
-- The words of the verdict, for every order of finishing, and of the warning and the guess.
+- The verdict's other words, its color and that it fits, for every order of finishing, and the words
+  of the warning and the guess.
 - The messages that u gives, the number left on the screen, and that u does nothing once you're out.
   Also that a, n and the menu each start a new game with three.
 - The writes and deletes that each machine makes, and the guess of how long a page will live.
