@@ -6,6 +6,7 @@ import ./look { alarm, digit_keys, heat_style, muted, name_width, run, strong, t
 import ./play { Objection, Play }
 import ./rules/drive {
   BlockId, Drive, Page, Refusal, block_ids, max_wear, max_writes, pages_per_block,
+  takes_at_most_96_writes,
 }
 import ./rules/history { History, window }
 import ./rules/rival { Rival }
@@ -149,12 +150,13 @@ fn show_ending(game: Game) {
 }
 
 fn verdict(game: Game, outcome: Outcome) -> Text {
-  // Only a tie for first says what more could be done, and it goes by the limit that Drive claims.
+  // Only a tie for first says what more could be done, and it goes by the limit on any drive.
   claim result.ends_with(", so one more write would win.")
     == (outcome is :tied(_, 0) and game.drive.writes < 96)
   claim result.ends_with(", and no drive can do better.")
     == (outcome is :tied(_, 0) and game.drive.writes == 96)
 
+  proof takes_at_most_96_writes(game.drive)
   beaten = game.outlasted().map(rival => "You outlasted {rival.title}. ").join("")
   match outcome {
     :won(margin) => "You win! You outlasted both rivals, by {margin.with_noun("write", "writes")}."

@@ -78,8 +78,8 @@ pub type Drive {
   // has written has cost a unit of wear.
   claim @writes + @moves + @total_room() <= pages_per_block * (block_count + @total_wear())
 
-  // So no drive does better than to fill six blocks of four pages, four times each.
-  claim @writes <= 96
+// So no drive does better than to fill six blocks of four pages, four times each.
+pub proof fn takes_at_most_96_writes(drive: Drive) { claim drive.writes <= 96 }
 
 // The number of current copies of a file.
 pub spec fn Drive.copies(self, file: Str) -> Int { @blocks.sum(block => block.copies(file)) }
