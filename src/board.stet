@@ -156,7 +156,7 @@ fn verdict(game: Game, outcome: Outcome) -> Text {
   claim result.ends_with(", and no drive can do better.")
     == (outcome is :tied(_, 0) and game.drive.writes == 96)
 
-  proof takes_at_most_96_writes(game.drive)
+  proof takes_at_most_96_writes(game.drive)  // So a score that isn't 96 is below it.
   beaten = game.outlasted().map(rival => "You outlasted {rival.title}. ").join("")
   match outcome {
     :won(margin) => "You win! You outlasted both rivals, by {margin.with_noun("write", "writes")}."
