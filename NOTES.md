@@ -12,12 +12,11 @@
 6. A move that's refused changes nothing, and my game ends only when I have no move left.
 7. A drive that's out never changes, so a write that put one out, mine or a rival's, can't be taken
    back.
-8. If I take a move back and make it again, the game goes on exactly as if I'd never pressed u, apart
-   from the number left.
-9. No game has more than three take-backs.
-10. No drive ever takes more than 96 writes.
-11. The verdict says that one more write would win only if my score is below 96, and that no drive
-    can do better only if it's 96.
+8. No game has more than three take-backs. If I take a move back and make it again, the game goes on
+   exactly as if I'd never pressed u, apart from the number left.
+9. No drive ever takes more than 96 writes.
+10. The verdict ends ", and no drive can do better." exactly when I share a best score of 96, and
+    ", so one more write would win." exactly when I share a lower one.
 
 ## Other rules
 - A file is one page.
@@ -42,10 +41,8 @@
   count again. On a machine with deletes, the warning admits that one could still make room, and
   doesn't say "ever".
 - The score is the number of incoming writes taken. Moved pages don't count, and a tie isn't a win,
-  for the player or for a rival. The verdict names everyone who shares the best score.
-- If the player shares the best score, the verdict ends ", and no drive can do better." when that's
-  96, and ", so one more write would win." when it's less, whether or not the puzzle allows that
-  write. Either is a tie, in a tie's color.
+  for the player or for a rival. The verdict names everyone who shares the best score. It's green
+  if the player wins, and otherwise yellow.
 - When the player's drive dies, the rivals play on with the same writes until theirs do.
 - The history is the last 28 writes, including the incoming one. A game starts with an empty drive
   and a full history. A delete is a × in its file's row, in the column of the write that it came
@@ -65,19 +62,13 @@
 - A write comes with the deletes of at most one job, so it deletes at most four files.
 - On puzzles 1 to 100 of each of those two, playing as Sorter does and parking cold files in every
   worn block wins at most 30. Some other way, which uses only what the screen shows, wins at least 50.
-- No puzzle is promised to be winnable, on any of the six machines.
 - Sorter moves a block of cold files into its first worn-out block only, so that it can be beaten.
-- A move is a write that was taken, or an erase that was finished. A refused key, a canceled erase or
-  a look at the help isn't one.
-- u takes back the latest move, and no earlier one. The game is then as it was just before that move,
-  so a write's take-back also takes back the next write and its deletes, and a block that needed the
-  warning needs it again. Each new game has three take-backs, also after a or n.
-- While an erase is unfinished or the warning is showing, u does just what Esc does, and uses none.
-- Otherwise a refused u changes nothing but the message, which is the first of these that fits:
-  "No take-backs left.", "Nothing to take back." if there's been no move since the start or the last
-  take-back, and "That write put a drive out, so it can't be taken back." Once the player is out, u
-  does nothing.
-- Wherever the line of keys says "e erase a block", "u take back (3)" follows, with the number left.
+- u takes back a move, which is a write that was taken or an erase that was finished, and not a
+  refused key, a canceled erase or a look at the help. A write's take-back also takes back the next
+  write's arrival and its deletes, and a block that needed the warning needs it again. A refused u
+  gives the first of these that fits: "No take-backs left.", "Nothing to take back." and "That write
+  put a drive out, so it can't be taken back." Once the player is out, u does nothing. Wherever the
+  line of keys says "e erase a block", "u take back (3)" follows, with the number left.
 - Nothing is saved between runs.
 - Alt with a digit or u is Esc and then that key, also during an erase. So there Alt-u cancels the
   erase, and then asks to take back the move before it.
