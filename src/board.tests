@@ -252,25 +252,29 @@ test "with no deletes, copying Greedy loses, copying Sorter ties, and careful pl
   expect win.lines().has("You win! You outlasted both rivals, by {careful - sorter} writes.")
 }
 
-// The hashes were recorded before any machine had deletes, and before the keys had u.
-test "the first four machines keep every screen of a whole game" {
+// A change to any character or color on the board means recording these hashes again.
+test "each machine keeps every screen of a whole game, and its colors" {
   (level, recorded) = each(
-    (Level.weather, "b92141aa4b587022"),
-    (Level.laptop, "2ca304eebc8836a8"),
-    (Level.build, "13463d8ad1dd712e"),
-    (Level.observatory, "1cfd18eed2f19a27"),
+    (Level.weather, "f37d82cde61def80"),
+    (Level.laptop, "fd1873083d0c16d3"),
+    (Level.build, "48b21734ef078229"),
+    (Level.observatory, "666d537975b8018f"),
+    (Level.print_shop, "b02e077ff6679afb"),
+    (Level.film_studio, "c006c08f5207f61a"),
   )
 
   var play = Play.new(Game.new(level, 2)), session = ui.Session.new((78, 24)), hash = Sha256.new()
   for key in keys_copying(:sorter, 6, level, puzzle: 2).chars {
     session.send_keys("{key}")
     screen = session.render((edit provider) => with ui.View = edit provider { show(edit play) })
-    expect not screen.text().contains("×")
-    expect not screen.text().contains("e erase a block   ?")
-    hash.add(screen.text().replace("e erase a block   u take back (3)", "e erase a block"))
+    expect level.has_deletes() or not screen.text().contains("×")
+    for Run { text, style, .. } in screen.runs().flat_map(row => row) {
+      hash.add("{text} {style.color} {style.bold} {style.dim} {style.reverse}\n")
+    }
   }
 
-  expect play.game.is_over() and codec.hex(hash.digest()[..8]) == recorded
+  expect play.game.drive.is_dead() and (level.has_deletes() or play.game.is_over())
+  expect codec.hex(hash.digest()[..8]) == recorded
 }
 
 // A game whose writes are a script for `game.scripted_game`. The letters from a on stand for the

@@ -1,3 +1,6 @@
+import codec
+import sha256 { Sha256 }
+
 pub fn first_writes(level: Level, puzzle: Puzzle, count: Size) -> List<Text> {
   var workload = start(level, puzzle).0
   List.filled_by(count, _ => workload.next().file)
@@ -54,6 +57,27 @@ pub fn scripted(level: Level, writes: [Write]) -> Workload {
 fn writes_with_opening(level: Level, puzzle: Puzzle) -> List<Write> {
   var (workload, history) = start(level, puzzle)
   history.writes + List.filled_by(200, _ => workload.next())
+}
+
+// A player can come back to a puzzle by its number, so these hashes should never change.
+test "each machine's puzzles keep their writes and deletes" {
+  (level, recorded) = each(
+    (Level.weather, "1d3ad7551c69b488"),
+    (Level.laptop, "12f915000627257f"),
+    (Level.build, "688f2f1273c21b21"),
+    (Level.observatory, "10a853588eca438d"),
+    (Level.print_shop, "6b8d6806debe3f33"),
+    (Level.film_studio, "b4595fdbe0ca32c4"),
+  )
+
+  var hash = Sha256.new()
+  for puzzle in List.filled_by(100, index => index + 1) + [last_puzzle] {
+    for write in writes_with_opening(level, puzzle) {
+      hash.add("{write.file} {write.deletes.join(" ")}\n")
+    }
+  }
+
+  expect codec.hex(hash.digest()[..8]) == recorded
 }
 
 test "a batch makes all of its writes in order, and then its files are deleted together" (
