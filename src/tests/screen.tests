@@ -13,6 +13,8 @@ const smallest = (78, 24)
 
 // Where a test starts from.
 
+pub const menu = App { puzzle: 1 }
+
 pub fn playing(take game: Game) -> App { App { puzzle: game.puzzle, play: Play.new(game) } }
 
 pub fn new_game(level: Level, puzzle: Puzzle) -> App { playing(Game.new(level, puzzle)) }
@@ -55,7 +57,7 @@ pub fn screen_after(
 }
 
 // The interface on a terminal of its own, for a test that looks at it between keys.
-pub type Sitting { app: App, session: ui.Session }
+pub data Sitting { app: App, session: ui.Session }
 
 pub fn Sitting.new(take app: App, size: (Int, Int) = smallest) -> Sitting {
   Sitting { app, session: ui.Session.new(size) }
@@ -94,7 +96,7 @@ const blocks_row = 1
 const heading_row = 7
 const message_row = 8
 const deletes_row = 9
-const history_row = 11
+const history_row = 10
 const scores_row = 20
 const keys_row = 23
 
@@ -121,7 +123,9 @@ pub fn Screen.message_runs(self) -> List<Run> { @runs[message_row] }
 
 pub fn Screen.deletes(self) -> Text { @lines()[deletes_row] }
 
-pub fn Screen.history(self) -> List<Text> { @lines()[history_row..scores_row] }
+pub fn Screen.history_title(self) -> Text { @lines()[history_row] }
+
+pub fn Screen.history(self) -> List<Text> { @lines()[history_row + 1..scores_row] }
 
 // The player's row, and then each rival's.
 pub fn Screen.scores(self) -> List<Text> { @lines()[scores_row..scores_row + 3] }
