@@ -61,6 +61,67 @@ test "erasing asks where each survivor goes, and then costs a heart" {
   expect erased.contains("2 ♥♥ ") and erased.contains("Write 11") and erased.contains(" 3 moved")
 }
 
+// These are written out, so that a slip in look.stet can't change the tests too.
+const bold = Style { bold: true }
+const dim = Style { dim: true }
+const bold_red = Style { color: :red, bold: true }
+
+test "the borders and the line of keys show which blocks can be chosen" {
+  expect screen_after(weather, opening).borders() == [dim, dim, bold, bold, bold, bold]
+
+  choosing = screen_after(weather, "{opening}e")
+  expect choosing.borders() == [bold, bold, bold, dim, dim, dim]
+  expect choosing.keys() == "1-6 erase that block   Esc cancel"
+
+  moving = screen_after(weather, "{opening}e2")
+  expect moving.borders() == [dim, bold_red, bold, bold, bold, bold]
+  expect moving.keys() == "1-6 move it there   Esc cancel the whole erase"
+}
+
+test "a file's color shows its heat, and the one in hand is in reverse" {
+  (keys, in_hand) = each((opening, "rain.log"), ("{opening}e24", "cert.pem"))
+  screen = screen_after(weather, keys)
+  for file in ["temp.log", "wind.log", "rain.log", "gps.db", "cert.pem", "98.zip"] {
+    style = Style {
+      color: if file.ends_with(".log") { :red } else { :cyan },
+      reverse: file == in_hand,
+    }
+
+    expect screen.page_styles(file) == [style] and screen.history_style(file) == style
+  }
+
+  expect screen.page_styles("░").size >= 4 and screen.page_styles("░").all(style => style == dim)
+  expect screen_after(new_game(:laptop, 1), "1111").history_style("book.tex").color == :yellow
+}
+
+test "e starts an unfinished erase again" {
+  again = screen_after(weather, "{opening}e24e")
+  expect again == screen_after(weather, "{opening}e")
+  expect again.block(1).has("rain.log") and again.block(3)[1..] == ["", "", "", ""]
+  expect again.score_of("You").contains(" 0 moved")
+}
+
+test "a worn-out block can't be erased, and another can be chosen with no second e" {
+  keys = "1e121e121e121"
+  worn = screen_after(weather, keys)
+  expect worn.block(0)[0] == "1 worn" and worn.score_of("You").contains(" 4 written  3 moved")
+
+  message = "Block 1 is worn out, and can't be erased again."
+  expect screen_after(weather, "{keys}e1").message_runs() == [run(message.pad_end(78), bold_red)]
+  expect screen_after(weather, "{keys}e12").message()
+    == "It's still alive in block 2. Move it to which block?"
+}
+
+test "an erase needs room for its survivors, and may take the last free page" {
+  expect screen_after(weather, "{nearly_full}e2").message()
+    == "The other blocks have no room for what's alive in block 2."
+  expect screen_after(weather, "{nearly_full}e214").message() == "Block 4 is full."
+
+  erased = screen_after(weather, "{nearly_full}e2146")
+  expect erased.block(0) == ["1 ♥♥", "", "", "", ""] and erased.block(5).last() == "gps.db"
+  expect erased.heading().starts_with("Write 24 ")
+}
+
 test "Esc cancels an unfinished erase" {
   expect screen_after(weather, "{opening}e24\x1b") == screen_after(weather, opening)
 }
@@ -102,6 +163,15 @@ test "once the player is out, keys do nothing, and the rivals play on" {
   ending = screen_after(weather, "{nearly_full}66", seconds: 10)
   expect ending.contains("died after 24 writes: it had no room to use its last 18 erases.")
   expect ending.contains("\nSorter wins, 52 writes ahead of you.")
+}
+
+test "a drive can go out with one erase left" {
+  keys = "1e15e566662e21e13e34e41e14e411112e23333e622225e56e64e46e65e5444455e3553e366663333"
+  out = screen_after(weather, keys)
+  expect out.heading() == "Your drive died after 30 writes: it had no room to use its last 1 erase."
+  expect out.keys() == "a try the same writes again   n next puzzle   q menu"
+  expect screen_after(weather, keys, seconds: 10).message()
+    == "Sorter wins, 46 writes ahead of you."
 }
 
 test "a whole game can be won" {

@@ -1,6 +1,6 @@
 // Runs the whole interface with no terminal, and reads its screen by the names of the rows.
 import extra/term_ui as ui
-import extra/tui { Run }
+import extra/tui { Run, Style }
 import ../app { App }
 import ../game { Game }
 import ../level { Level }
@@ -135,6 +135,26 @@ pub fn Screen.score_of(self, name: Str) -> Text {
 }
 
 pub fn Screen.keys(self) -> Text { @lines()[keys_row] }
+
+// The style of each block's border.
+pub fn Screen.borders(self) -> List<Style> {
+  @runs[blocks_row].flat_map(run => List.filled(run.text.count("╭"), run.style))
+}
+
+// The styles of the pages that show this name.
+pub fn Screen.page_styles(self, name: Str) -> List<Style> {
+  styles_in(@runs[blocks_row..heading_row], name)
+}
+
+// The style of a file's name in the history.
+pub fn Screen.history_style(self, file: Str) -> Style {
+  [style] = styles_in(@runs[history_row..scores_row], file) else panic("{file} needs one row")
+  style
+}
+
+fn styles_in(rows: [List<Run>], words: Str) -> List<Style> {
+  rows.flat_map(row => row).filter(run => run.text.contains(words)).map(run => run.style)
+}
 
 // The same screen, with another number of take-backs left.
 pub fn Screen.with_left(self, left: Int) -> Screen {
