@@ -2,7 +2,8 @@ import codec
 import sha256 { Sha256 }
 import ./app { App }
 import ./level { Level }
-import ./rules/rival { Rival, turn_keys }
+import ./play { played }
+import ./rules/strategy { Strategy }
 import ./tests/screen {
   Screen, Sitting, before_last_page, nearly_full, new_game, opening, playing, screen_after,
   scripted,
@@ -268,22 +269,8 @@ test "in every order of finishing, the verdict names all who came first, and onl
   expect screen.message_runs() == [run(line.pad_end(78), Style { color, bold: true })]
 }
 
-// The keys for a whole game that copies a rival, apart from how often it parks cold files.
-fn keys_copying(model: Rival, parks: Int, level: Level, puzzle: Puzzle) -> Text {
-  var (writes, history) = workload.start(level, puzzle)
-  var played = Drive.new(), keys = ""
-  history.record(writes.next())
-  while not played.is_dead() {
-    keys.add(turn_keys(model, parks, edit played, history))
-    history.record(writes.next())
-    played.delete(history.just_deleted())
-  }
-
-  keys
-}
-
-fn ending_after_copying(model: Rival, parks: Int, level: Level, puzzle: Puzzle) -> Screen {
-  screen_after(new_game(level, puzzle), keys_copying(model, parks, level, puzzle), seconds: 3)
+fn ending_after(strategy: Strategy, level: Level, puzzle: Puzzle) -> Screen {
+  screen_after(new_game(level, puzzle), played(strategy, level, puzzle).keys, seconds: 3)
 }
 
 // The player can make every move that a rival makes, and it gets them the same score.
@@ -295,15 +282,15 @@ test "with no deletes, copying Greedy loses, copying Sorter ties, and careful pl
     (Level.observatory, 55, 66, 69),
   )
 
-  loss = ending_after_copying(:greedy, 0, level, puzzle: 2)
+  loss = ending_after(:as_greedy, level, puzzle: 2)
   expect loss.contains("\nYou    {greedy} written")
   expect loss.message() == "Sorter wins, {sorter - greedy} writes ahead of you."
 
-  tie = ending_after_copying(:sorter, 1, level, puzzle: 2)
+  tie = ending_after(:as_sorter, level, puzzle: 2)
   expect tie.contains("\nYou    {sorter} written")
   expect tie.message() == "You outlasted Greedy. You tied with Sorter, so one more write would win."
 
-  win = ending_after_copying(:sorter, 6, level, puzzle: 2)
+  win = ending_after(:careful, level, puzzle: 2)
   expect win.contains("\nYou    {careful} written")
   expect win.message() == "You win! You outlasted both rivals, by {careful - sorter} writes."
 }
@@ -320,7 +307,7 @@ test "each machine keeps every screen of a whole game, and its colors" {
   )
 
   var sitting = Sitting.new(new_game(level, 2)), hash = Sha256.new()
-  for screen in sitting.screens(keys_copying(:sorter, 6, level, puzzle: 2)) {
+  for screen in sitting.screens(played(:careful, level, 2).keys) {
     expect level.has_deletes() or not screen.contains("×")
     for Run { text, style, .. } in screen.runs.flat_map(row => row) {
       hash.add("{text} {style.color} {style.bold} {style.dim} {style.reverse}\n")
@@ -458,7 +445,7 @@ test "a write that needed the warning needs it again once it's taken back" {
 }
 
 test "u says so if the latest write put a rival out, and uses no take-back" {
-  keys = keys_copying(:sorter, 6, :weather, puzzle: 2)
+  keys = played(:careful, :weather, 2).keys
   var sitting = Sitting.new(new_game(:weather, 2))
   for key in keys.chars {
     _ = sitting.screens("{key}")
@@ -475,7 +462,7 @@ test "u says so if the latest write put a rival out, and uses no take-back" {
 }
 
 test "after three writes are taken back and made again, every screen is as it would have been" {
-  keys = keys_copying(:sorter, 6, :weather, puzzle: 2)
+  keys = played(:careful, :weather, 2).keys
   var plain = Sitting.new(new_game(:weather, 2)), redone = Sitting.new(new_game(:weather, 2))
   for key in keys[..3].chars { _ = redone.screens("{key}u{key}") }
 

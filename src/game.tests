@@ -1,4 +1,5 @@
 import ./rules/drive { block_count, block_ids, pages_per_block }
+import ./rules/strategy { Strategy }
 
 // Writes to the first block that has room, and never erases.
 fn Game.place_anywhere(edit self) {
@@ -69,7 +70,8 @@ fn scores(level: Level, puzzle: Puzzle) -> Scores {
     }
 
     if not careful.is_dead() {
-      careful = rival.play_carefully(careful, history).after_deletes(next.deletes)
+      _ = Strategy.careful.take_turn(edit careful, history)
+      careful.delete(next.deletes)
     }
 
     history.record(next)

@@ -1,12 +1,8 @@
 import random
 import ./level { Level }
 import ./rules/history { History }
-import ./rules/planner
-import ./rules/rival
+import ./rules/strategy { Strategy }
 import ./workload
-
-// The trick is to play as Sorter does, and park cold files in every worn block.
-pub type Strategy = trick | by_job
 
 // Does what these keys do in a game.
 fn Play.press(edit self, keys: Str) {
@@ -20,16 +16,14 @@ fn Play.press(edit self, keys: Str) {
   }
 }
 
-// Plays a whole game. Returns it, and the keys that were pressed.
-pub fn played(strategy: Strategy, level: Level, puzzle: Int) -> (Game, Text) {
+// A finished game, and the keys that were pressed in it.
+pub data Played { game: Game, keys: Text }
+
+pub fn played(strategy: Strategy, level: Level, puzzle: Int) -> Played {
   var play = Play.new(Game.new(level, puzzle)), pressed = ""
   while not play.game.drive.is_dead() {
     var drive = copy play.game.drive
-    keys = match strategy {
-      :trick => rival.turn_keys(:sorter, 6, edit drive, play.game.history)
-      :by_job => planner.turn_keys(drive, play.game.history.incoming())
-    }
-
+    keys = strategy.take_turn(edit drive, play.game.history)
     for key in keys.chars {
       play.press("{key}")
       expect play.refusal is none
@@ -39,19 +33,19 @@ pub fn played(strategy: Strategy, level: Level, puzzle: Int) -> (Game, Text) {
   }
 
   while not play.game.is_over() { play.play_on() }
-  (play.game, pressed)
+  Played { game: play.game, keys: pressed }
 }
 
 fn wins(strategy: Strategy, level: Level) -> Int {
-  outcomes = List.filled_by(100, index => played(strategy, level, index + 1).0.outcome())
+  outcomes = List.filled_by(100, index => played(strategy, level, index + 1).game.outcome())
   outcomes.count(outcome => outcome is some(:won(_)))
 }
 
-test "of the first 100 puzzles with deletes, the trick wins few, and grouping by job wins most" {
+test "of the first 100 puzzles with deletes, careful play wins few, and grouping by job wins most" {
   (level, in_readme) = each((Level.print_shop, (0, 92)), (Level.film_studio, (2, 72)))
-  (trick, by_job) = (wins(:trick, level), wins(:by_job, level))
-  expect trick <= 30 and by_job >= 50
-  expect (trick, by_job) == in_readme
+  (careful, by_job) = (wins(:careful, level), wins(:by_job, level))
+  expect careful <= 30 and by_job >= 50
+  expect (careful, by_job) == in_readme
 }
 
 fn play_after(keys: Str, level: Level = :print_shop, puzzle: Int = 3) -> Play {
@@ -119,7 +113,7 @@ test "the write that put the player out can't be taken back, even once the rival
 
 test "the write that put a rival out can't be taken back, but any other move can" {
   level = each(Level.print_shop, :film_studio)
-  (_, keys) = played(:by_job, level, 2)
+  keys = played(:by_job, level, 2).keys
   var play = play_after("", level, 2), earlier = play.state(), standing = List<Int>()
   for key in keys.chars {
     play.press("{key}")
@@ -158,7 +152,7 @@ test "any move that's taken back and made again leaves the rest of the game as i
   seed: u32,
 ) {
   var plain = play_after("", level, puzzle), redone = copy plain, rng = random.new(seed)
-  for move in moves_of(played(:trick, level, puzzle).1, level, puzzle) {
+  for move in moves_of(played(:careful, level, puzzle).keys, level, puzzle) {
     plain.press(move)
     redone.press(move)
     if rng.below(20) == 0 {

@@ -1,6 +1,6 @@
 import random
 import ./game { Game }
-import ./play { Play }
+import ./play { Play, Played, played }
 import ./rules/drive { Drive }
 import ./rules/history { Write }
 import ./tests/screen { Screen, Sitting, menu, new_game, opening, screen_after }
@@ -205,7 +205,7 @@ test "each key makes its own move and no other, and the screen shows the result"
 
 test "grouping by job wins a game on each machine with deletes, through the real keys" {
   (key, level) = each(("5", Level.print_shop), ("6", Level.film_studio))
-  (game, keys) = play.played(:by_job, level, 2)
+  Played { game, keys } = played(:by_job, level, 2)
   screen = screen_after(menu, "n{key}{keys}")
   expect screen.contains("You    {game.drive.writes} written") and screen.contains("You win!")
 }
@@ -220,8 +220,8 @@ fn histories_during(edit sitting: Sitting, keys: Str) -> List<List<Write>> {
 test "a gives the same writes and deletes however I play, and n gives the machine's next puzzle" {
   (key, level) = each(("5", Level.print_shop), ("6", Level.film_studio))
   var sitting = Sitting.new(menu)
-  first = histories_during(edit sitting, key + play.played(:by_job, level, 1).1)
-  second = histories_during(edit sitting, "a" + play.played(:trick, level, 1).1)
+  first = histories_during(edit sitting, key + played(:by_job, level, 1).keys)
+  second = histories_during(edit sitting, "a" + played(:careful, level, 1).keys)
   expect 60 < second.size < first.size and second == first[..second.size]
   expect second.any(history => not history[27].deletes.is_empty())
 

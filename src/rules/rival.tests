@@ -33,20 +33,9 @@ test "a rival finds a legal move for any writes" (rival: Rival, letters: List<u8
   expect drive.is_dead() or drive.writes == min(10 * letters.size, 100)
 }
 
-// Plays as Sorter does, but parks cold files in every block that wears out. It's what the help
-// tells a person to do.
-pub fn play_carefully(take drive: Drive, history: History) -> Drive {
-  while Rival.sorter.block_to_reclaim(drive, history) is some(id) {
-    drive.reclaim(id, Rival.sorter.destinations(drive, id, history))
-    park_cold_files(edit drive, id, history)
-  }
-
-  Rival.sorter.play(drive, history)
-}
-
 // Takes a turn as this rival would, but parks cold files in the first `parks` blocks that wear out.
 // Returns the keys that a person would press to do the same.
-pub fn turn_keys(rival: Rival, parks: Int, edit drive: Drive, history: History) -> Text {
+pub fn copy_turn(rival: Rival, edit drive: Drive, history: History, parks: Int) -> Text {
   var keys = ""
   while rival.block_to_reclaim(drive, history) is some(id) {
     destinations = rival.destinations(drive, id, history)

@@ -1,10 +1,28 @@
-// A way of playing the machines that delete files: keep each job's files together. It goes by the
-// player's drive and the name of the incoming file, which are both on the screen. Being in this
-// folder, it can't look at a level or a workload.
-import ./drive { Block, BlockId, Drive, block_ids }
+// The ways in which the tests play. Each goes by the player's drive and the history, which are both
+// on the screen. Being in this folder, none can look at a level or a workload.
+import ./drive { Block, BlockId, Drive, block_count, block_ids }
+import ./history { History }
+import ./rival { copy_turn }
 
-// Returns the keys that a person would press to take this turn.
-pub fn turn_keys(take drive: Drive, file: Str) -> Text {
+pub type Strategy =
+  | as_greedy
+  | as_sorter
+  // As Sorter does, but parking cold files in every block that wears out, as the help advises.
+  | careful
+  // Keeping each job's files together, going by their names. It's for the machines with deletes.
+  | by_job
+
+// Deals with the incoming write, and returns the keys that a person would press to do the same.
+pub fn Strategy.take_turn(self, edit drive: Drive, history: History) -> Text {
+  match self {
+    :as_greedy => copy_turn(:greedy, edit drive, history, parks: 0)
+    :as_sorter => copy_turn(:sorter, edit drive, history, parks: 1)
+    :careful => copy_turn(:sorter, edit drive, history, parks: block_count)
+    :by_job => turn_by_job(edit drive, history.incoming())
+  }
+}
+
+fn turn_by_job(edit drive: Drive, file: Str) -> Text {
   var keys = ""
   while block_to_erase(drive, file) is some(id) {
     var destinations = List<BlockId>()
@@ -18,7 +36,9 @@ pub fn turn_keys(take drive: Drive, file: Str) -> Text {
     drive.reclaim(id, destinations)
   }
 
-  keys + "{block_for(file, drive) + 1}"
+  to = block_for(file, drive)
+  drive.write(file, to)
+  keys + "{to + 1}"
 }
 
 // It erases when the rivals would, so any lead comes from where it puts the files.
