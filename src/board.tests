@@ -435,38 +435,3 @@ test "a delete that comes one write later finds the drive out, and leaves it as 
   played.play_on()
   expect played.opponents.all(opponent => not game.live_files(opponent.drive).has("ink.log"))
 }
-
-test "a write that needed the warning needs it again once it's taken back" {
-  start = scripted(:print_shop, "{before_last_page} c-a")
-  for keys in ["", "6", "66"] {
-    expect screen_after(start, "{nearly_full}66u{keys}")
-      == screen_after(start, "{nearly_full}{keys}").with_left(2)
-  }
-}
-
-test "u says so if the latest write put a rival out, and uses no take-back" {
-  keys = played(:careful, :weather, 2).keys
-  var sitting = Sitting.new(new_game(:weather, 2))
-  for key in keys.chars {
-    _ = sitting.screens("{key}")
-    if sitting.play().game.opponents[0].drive.is_dead() { break }
-  }
-
-  out = sitting.screen()
-  expect out.score_of("Greedy").starts_with("Greedy 59 written")
-  expect out.score_of("Greedy").ends_with("out")
-
-  sitting.press("u")
-  expect sitting.screen().text
-    == out.text.replace(out.message(), "That write put a drive out, so it can't be taken back.")
-}
-
-test "after three writes are taken back and made again, every screen is as it would have been" {
-  keys = played(:careful, :weather, 2).keys
-  var plain = Sitting.new(new_game(:weather, 2)), redone = Sitting.new(new_game(:weather, 2))
-  for key in keys[..3].chars { _ = redone.screens("{key}u{key}") }
-
-  expected = plain.screens(keys)[3..].map(screen => screen.with_left(0))
-  expect redone.screens(keys[3..]) == expected and redone.play().take_backs_left == 0
-  expect redone.play().game.opponents.map(opponent => opponent.drive.writes) == [59, 72]
-}

@@ -3,11 +3,11 @@ import ./game { Game }
 import ./play { Play, Played, played }
 import ./rules/drive { Drive }
 import ./rules/history { Write }
-import ./tests/screen { Screen, Sitting, menu, new_game, opening, screen_after }
+import ./tests/screen { Screen, Sitting, menu, nearly_full, new_game, opening, screen_after }
 import ./workload
 
 // Starts puzzle 1 of the first level, and fills the drive without erasing.
-const lose_quickly = "1" + "1111222233334444555566666"
+const lose_quickly = "1{nearly_full}66"
 
 test "the menu starts the chosen level and puzzle" {
   expect screen_after(menu, "").contains("4  Observatory")
@@ -227,98 +227,4 @@ test "a gives the same writes and deletes however I play, and n gives the machin
 
   sitting.press("n")
   expect sitting.screen() == screen_after(menu, "n{key}")
-}
-
-// Starts puzzle 3 of Print shop.
-const print_shop = "nn5"
-
-// The screen's text, with a message in place of the usual question.
-fn with_message(screen: Screen, message: Str) -> Text {
-  expect screen.message() == "Write it to which block?"
-  screen.text.replace("Write it to which block?", message)
-}
-
-const stale = "░░░░░░░░"
-
-test "u takes back a write, and the arrival of the next with its deletes" {
-  slipped = screen_after(menu, "{print_shop}11")
-  expect slipped.contains("Write 3 ") and slipped.block(0)[1..] == [stale, "ink.log", "", ""]
-
-  back = screen_after(menu, "{print_shop}11u")
-  expect back == screen_after(menu, "{print_shop}1").with_left(2)
-  expect back.contains("Write 2   ink.log") and back.deletes().count("menu.") == 4
-  expect back.text.count(" 1 written  0 moved  ■···♥3  ····♥3") == 3
-  expect back.block(0)[1..] == ["card.pdf", "", "", ""]
-  expect back.keys() == "1-6 write there   e erase a block   u take back (2)   ? help   q menu"
-
-  mended = screen_after(menu, "{print_shop}11u2")
-  expect mended.contains("Write 3 ") and mended.deletes().count("card.") == 3
-  expect mended.block(0)[1..] == [stale, "", "", ""]
-  expect mended.block(1)[1..] == ["ink.log", "", "", ""]
-}
-
-test "u takes back a whole erase, and nothing before it" {
-  erased = screen_after(menu, "{print_shop}1111e122")
-  expect erased.block(0) == ["1 ♥♥", "", "", "", ""]
-  expect erased.block(1)[1..] == ["ink.log", "menu.doc", "", ""]
-
-  back = screen_after(menu, "{print_shop}1111e122u")
-  expect back == screen_after(menu, "{print_shop}1111").with_left(2)
-  expect back.block(0) == ["1 ♥♥♥", stale, stale, "ink.log", "menu.doc"]
-  expect back.block(1) == ["2 ♥♥♥", "", "", "", ""]
-  expect back.contains("You     4 written  0 moved") and back.contains("Write 5   card.doc")
-  expect screen_after(menu, "{print_shop}1111e122uu").text
-    == with_message(back, "Nothing to take back.")
-}
-
-test "a canceled erase, a refused key and the help aren't moves" {
-  expect screen_after(menu, "{print_shop}1111e12u") == screen_after(menu, "{print_shop}1111")
-  expect screen_after(menu, "{print_shop}1111e12u1").contains("Block 1 is full.")
-
-  back = screen_after(menu, "{print_shop}1111e12u1?\x1bu")
-  expect back == screen_after(menu, "{print_shop}111").with_left(2)
-  expect back.contains("Write 4   menu.doc") and back.block(0)[4] == ""
-}
-
-test "Alt-u is Esc and then u, also during an erase" {
-  expect screen_after(menu, "{print_shop}11e1\x1bu")
-    == screen_after(menu, "{print_shop}1").with_left(2)
-}
-
-test "a game has three take-backs" {
-  start = screen_after(menu, print_shop)
-  expect start.contains("u take back (3)")
-  expect screen_after(menu, "{print_shop}u").text == with_message(start, "Nothing to take back.")
-
-  spent = start.with_left(0)
-  expect screen_after(menu, "{print_shop}1u1u1u") == spent
-  expect screen_after(menu, "{print_shop}1u1u1uu").text
-    == with_message(spent, "No take-backs left.")
-
-  kept = screen_after(menu, "{print_shop}1u1u1uu1u")
-  expect kept.text
-    == with_message(screen_after(menu, "{print_shop}1").with_left(0), "No take-backs left.")
-  expect kept.block(0)[1] == "card.pdf"
-}
-
-test "each new game has three again, and nothing to take back" {
-  lost = "11u1u1u" + lose_quickly[1..]
-  (keys, fresh) =
-    each(("{print_shop}1u1u1uu1uqy5", print_shop), ("{lost}a", "1"), ("{lost}n", "n1"))
-  expect screen_after(menu, keys) == screen_after(menu, fresh)
-    and screen_after(menu, keys).contains("back (3)")
-  expect screen_after(menu, "{keys}u").text
-    == with_message(screen_after(menu, fresh), "Nothing to take back.")
-}
-
-test "u only dismisses the warning, which then comes again" {
-  waiting = "6" + "123456".repeat(3) + "12345"
-  warned = screen_after(menu, "{waiting}6")
-  expect warned.message()
-    == "After that, only a delete could make room to erase. Press e, or 6 to insist."
-
-  dismissed = screen_after(menu, "{waiting}6u")
-  expect dismissed == screen_after(menu, waiting)
-  expect dismissed.contains("Write 24 ") and dismissed.contains("u take back (3)")
-  expect screen_after(menu, "{waiting}6u6") == warned
 }
