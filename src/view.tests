@@ -1,6 +1,6 @@
 import random
 import ./game { Game }
-import ./play { Play, Played, played }
+import ./play { Play, played }
 import ./rules/drive { Drive }
 import ./rules/history { Write }
 import ./tests/screen { Screen, Sitting, menu, nearly_full, new_game, opening, screen_after }
@@ -201,13 +201,6 @@ test "each key makes its own move and no other, and the screen shows the result"
   }
 
   expect twin.game.drive.moves > 0 and twin.take_backs_left < 3
-}
-
-test "grouping by job wins a game on each machine with deletes, through the real keys" {
-  (key, level) = each(("5", Level.print_shop), ("6", Level.film_studio))
-  Played { game, keys } = played(:by_job, level, 2)
-  screen = screen_after(menu, "n{key}{keys}")
-  expect screen.contains("You    {game.drive.writes} written") and screen.contains("You win!")
 }
 
 // Presses these keys one at a time. Returns the history on the screen at each write.

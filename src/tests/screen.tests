@@ -15,6 +15,8 @@ const smallest = (78, 24)
 
 pub const menu = App { puzzle: 1 }
 
+pub const weather = new_game(:weather, 1)
+
 pub fn playing(take game: Game) -> App { App { puzzle: game.puzzle, play: Play.new(game) } }
 
 pub fn new_game(level: Level, puzzle: Puzzle) -> App { playing(Game.new(level, puzzle)) }
