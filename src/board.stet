@@ -90,7 +90,7 @@ fn show_page(play: Play, page: Page) {
 fn border_style(play: Play, shown: Drive, id: BlockId) -> Style {
   if play.step is :moving(from, _) and from == id { return alarm }
   is_open = if play.step is :choosing_erase {
-    shown.reclaim_refusal(id) is none
+    shown.erase_refusal(id) is none
   } else {
     shown.blocks[id].free_pages() > 0
   }

@@ -181,17 +181,17 @@ fn after_turns(opponents: [Opponent], history: History, next_deletes: [Text]) ->
   })
 }
 
-// Reclaiming doesn't end the player's turn, so the same write is still waiting afterward.
-pub fn Game.reclaim(edit self, block: BlockId, destinations: [BlockId]) {
+// Erasing doesn't end the player's turn, so the same write is still waiting afterward.
+pub fn Game.erase(edit self, block: BlockId, destinations: [BlockId]) {
   claim identical(self, Game { ..old self, drive: @drive })
-  claim succeeds == (old @drive).can_reclaim(block, destinations)
+  claim succeeds == (old @drive).can_erase_with(block, destinations)
   claim if succeeds {
     is_erased(@drive, old @drive, block, destinations)
   } else {
     @drive == old @drive
   }
 
-  @drive.reclaim(block, destinations)
+  @drive.erase(block, destinations)
 }
 
 pub fn Game.is_over(self) -> Bool {

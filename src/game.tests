@@ -34,12 +34,12 @@ test "the rivals move the same whatever the future holds" (puzzle: Puzzle, other
   }
 }
 
-test "a refused write and a reclaim both leave the same write waiting" {
+test "a refused write and an erase both leave the same write waiting" {
   var game = Game.new(:weather, 1)
   for _ in 0..4 { game.place(0) }
   waiting = game
   expect game.place(0) fails :full(0)
-  game.reclaim(0, List.filled(game.drive.blocks[0].live_pages(), 1))
+  game.erase(0, List.filled(game.drive.blocks[0].live_pages(), 1))
   expect game.history == waiting.history and game.opponents == waiting.opponents
 }
 
@@ -100,7 +100,7 @@ fn game_given_up_after(level: Level, puzzle: Puzzle, rounds: Int) -> (Game, List
       continue
     }
 
-    if game.rounds < rounds or game.drive.free_pages() == 0 { game.reclaim_anything() }
+    if game.rounds < rounds or game.drive.free_pages() == 0 { game.erase_anything() }
     game.place_anywhere()
   }
 
@@ -108,14 +108,14 @@ fn game_given_up_after(level: Level, puzzle: Puzzle, rounds: Int) -> (Game, List
 }
 
 // Erases the block that wins back most, if the drive is getting full.
-fn Game.reclaim_anything(edit self) {
+fn Game.erase_anything(edit self) {
   if @drive.free_pages() > pages_per_block { return }
-  from = @drive.worth_reclaiming().max_by(id => @drive.blocks[id].stale_pages()) else return
+  from = @drive.worth_erasing().max_by(id => @drive.blocks[id].stale_pages()) else return
   free = block_ids
     .filter(id => id != from)
     .flat_map(id => List.filled(@drive.blocks[id].free_pages(), id))
 
-  @reclaim(from, free[..@drive.blocks[from].live_pages()])
+  @erase(from, free[..@drive.blocks[from].live_pages()])
 }
 
 test "the writes and the rivals' scores don't depend on when the player goes out" {
@@ -140,7 +140,7 @@ fn dead_drive(score: Int) -> Drive {
     id = drive.blocks.find_where(block => not block.is_worn_out()) else panic("a heart is left")
     for _ in 0..min(pages_per_block, before_last_filling - drive.writes) { drive.write("hot", id) }
     drive.delete(["hot"])
-    drive.reclaim(id, [])
+    drive.erase(id, [])
   }
 
   for id in block_ids {
@@ -209,7 +209,7 @@ test "the incoming write's deletes can save any of the three drives" {
   for _ in 0..24 { game.place_anywhere() }
   expect game.drives().all(drive => drive.free_pages() == 0 and not drive.is_dead())
 
-  game.reclaim(0, [])
+  game.erase(0, [])
   game.place(0)
   expect game.drives().all(drive => drive.writes == 25)
 }
@@ -223,7 +223,7 @@ test "a later delete doesn't reach a drive that's out, whoever plays on" {
     if game.drive.is_dead() {
       game.play_on()
     } else {
-      game.reclaim(0, [])
+      game.erase(0, [])
       game.place(0)
     }
 

@@ -162,7 +162,7 @@ pub fn Play.new(take game: Game) -> Play {
   Play { game }
 }
 
-// The player's drive, with the moves of any unfinished reclaim.
+// The player's drive, with the moves of any unfinished erase.
 pub fn Play.shown_drive(self) -> Drive {
   claim never panics
   claim has_same_files(result, @game.drive) and has_same_wear(result, @game.drive)
@@ -173,7 +173,7 @@ pub fn Play.shown_drive(self) -> Drive {
   }
 }
 
-// The file that's waiting for a block: the next survivor during a reclaim, or else the incoming
+// The file that's waiting for a block: the next survivor during an erase, or else the incoming
 // one.
 pub fn Play.file_in_hand(self) -> Text {
   claim never panics
@@ -289,18 +289,18 @@ fn apply(edit game: Game, step: Step, block: BlockId) -> Step {
       :placing
     }
     :choosing_erase => {
-      if game.drive.reclaim_refusal(block) is some(refusal) { fail refusal }
-      continue_reclaim(edit game, block, [])
+      if game.drive.erase_refusal(block) is some(refusal) { fail refusal }
+      continue_erase(edit game, block, [])
     }
-    :moving(from, destinations) => continue_reclaim(edit game, from, destinations + [block])
+    :moving(from, destinations) => continue_erase(edit game, from, destinations + [block])
   }
 }
 
-fn continue_reclaim(edit game: Game, from: BlockId, take destinations: List<BlockId>) -> Step {
+fn continue_erase(edit game: Game, from: BlockId, take destinations: List<BlockId>) -> Step {
   if game.drive.after_moves(from, destinations).blocks[from].live_pages() > 0 {
     return :moving(from, destinations)
   }
 
-  game.reclaim(from, destinations)
+  game.erase(from, destinations)
   :placing
 }

@@ -121,7 +121,7 @@ pub spec fn Drive.can_move(self, from: BlockId, destinations: [BlockId]) -> Bool
 }
 
 // The block can be erased, and these are places for all of its survivors.
-pub spec fn Drive.can_reclaim(self, id: BlockId, destinations: [BlockId]) -> Bool {
+pub spec fn Drive.can_erase_with(self, id: BlockId, destinations: [BlockId]) -> Bool {
   @can_erase(id) and @can_move(id, destinations) and destinations.size == @survivors(id)
 }
 
@@ -171,7 +171,7 @@ pub spec fn Drive.can_win_back(self) -> Bool {
   any id: BlockId { @can_erase(id) and @survivors(id) < @blocks[id].pages.size }
 }
 
-// No block that has life left has room for its survivors. From here on, `reclaim` claims to refuse
+// No block that has life left has room for its survivors. From here on, `erase` claims to refuse
 // every erase, and `write` claims not to change that. Only a delete can.
 pub spec fn Drive.is_past_erasing(self) -> Bool {
   every id: BlockId {
@@ -304,8 +304,8 @@ pub fn Drive.after_deletes(self, files: [Text]) -> Drive {
   drive
 }
 
-// Says why a block can't be reclaimed, or returns none if it can.
-pub fn Drive.reclaim_refusal(self, id: BlockId) -> Refusal? {
+// Says why a block can't be erased, or returns none if it can.
+pub fn Drive.erase_refusal(self, id: BlockId) -> Refusal? {
   claim (result is none) == @can_erase(id)
 
   block = @blocks[id]
@@ -315,7 +315,7 @@ pub fn Drive.reclaim_refusal(self, id: BlockId) -> Refusal? {
   none
 }
 
-// Returns the drive as it would be partway through a reclaim, when the first survivors of block
+// Returns the drive as it would be partway through an erase, when the first survivors of block
 // `from` have moved, each to its destination.
 pub fn Drive.after_moves(self, from: BlockId, destinations: [BlockId]) -> Drive {
   claim if succeeds { has_same_files(result, self) and has_same_wear(result, self) }
@@ -380,8 +380,8 @@ fn Drive.move_survivor(edit self, from: BlockId, to: BlockId) {
 }
 
 // Moves each survivor of a block to its destination, and then erases the block.
-pub fn Drive.reclaim(edit self, id: BlockId, destinations: [BlockId]) {
-  claim succeeds == (old self).can_reclaim(id, destinations)
+pub fn Drive.erase(edit self, id: BlockId, destinations: [BlockId]) {
+  claim succeeds == (old self).can_erase_with(id, destinations)
   claim if succeeds { is_erased(self, old self, id, destinations) }
   claim has_same_files(self, old self) and @writes == old @writes
   claim if (old self).is_dead() or old @is_past_erasing() { fails }
@@ -398,7 +398,7 @@ pub fn Drive.reclaim(edit self, id: BlockId, destinations: [BlockId]) {
     other == id or @blocks[other].wear == old @blocks[other].wear
   }
 
-  if @reclaim_refusal(id) is some(refusal) { fail refusal }
+  if @erase_refusal(id) is some(refusal) { fail refusal }
   var drive = @after_moves(id, destinations)
   if drive.blocks[id].live_pages() > 0 { fail Refusal.wrong_count }
   prove every file: Text { drive.blocks[id].copies(file) == 0 }
@@ -429,15 +429,15 @@ pub fn Drive.is_dead(self) -> Bool {
   @free_pages() == 0 and @blocks.all(block => block.is_worn_out() or block.live_pages() > 0)
 }
 
-// The blocks that can be reclaimed now, and have a stale page to win back.
-pub fn Drive.worth_reclaiming(self) -> List<BlockId> {
+// The blocks that can be erased now, and have a stale page to win back.
+pub fn Drive.worth_erasing(self) -> List<BlockId> {
   claim every id: BlockId {
     result.has(id) == (@can_erase(id) and @survivors(id) < @blocks[id].pages.size)
   }
 
   claim result.is_empty() == not @can_win_back()
 
-  block_ids.filter(id => @reclaim_refusal(id) is none and @blocks[id].stale_pages() > 0)
+  block_ids.filter(id => @erase_refusal(id) is none and @blocks[id].stale_pages() > 0)
 }
 
 // Returns true if a write would give up the last chance to win back a page. Unless a file is
@@ -452,5 +452,5 @@ pub fn Drive.is_dead_end(self, file: Str, to: BlockId) -> Bool {
   // The chance to win back a page is never lost to any other write.
   claim if succeeds and not result and @can_win_back() { @after_write(file, to).can_win_back() }
 
-  @after_write(file, to).worth_reclaiming().is_empty() and not @worth_reclaiming().is_empty()
+  @after_write(file, to).worth_erasing().is_empty() and not @worth_erasing().is_empty()
 }

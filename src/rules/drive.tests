@@ -48,43 +48,43 @@ test "a drive with no copy of a deleted file is unchanged" {
 
 test "an erase doesn't bring a deleted file back, but a write does" {
   var drive = drive_with("ab").after_deletes(["a"])
-  drive.reclaim(0, [1])
+  drive.erase(0, [1])
   expect drive.picture() == "|b||||"
   drive.write("a", 1)
   expect drive.picture() == "|b a||||"
 }
 
-test "reclaiming moves the survivors in order, and adds one unit of wear" {
+test "erasing moves the survivors in order, and adds one unit of wear" {
   var drive = drive_with("abac|d")
-  drive.reclaim(0, [1, 3, 1])
+  drive.erase(0, [1, 3, 1])
   expect drive.picture() == "|d b c||a||"
   expect drive.blocks.map(block => block.wear) == [1, 0, 0, 0, 0, 0]
   expect drive.moves == 3 and drive.writes == 5
 }
 
-test "a reclaim that's refused halfway changes nothing" {
+test "an erase that's refused halfway changes nothing" {
   var drive = drive_with("ab|cde")
-  expect drive.reclaim(0, [1, 1]) fails :full(1)
-  expect drive.reclaim(0, [1, 0]) fails :being_erased(0)
-  expect drive.reclaim(0, [2]) fails :wrong_count
-  expect drive.reclaim(0, [2, 2, 2]) fails :wrong_count
-  expect drive.reclaim(2, []) fails :empty(2)
+  expect drive.erase(0, [1, 1]) fails :full(1)
+  expect drive.erase(0, [1, 0]) fails :being_erased(0)
+  expect drive.erase(0, [2]) fails :wrong_count
+  expect drive.erase(0, [2, 2, 2]) fails :wrong_count
+  expect drive.erase(2, []) fails :empty(2)
   expect drive == drive_with("ab|cde")
 }
 
 test "a block's own free pages aren't room for its survivors" {
-  expect drive_with("a|bcde|fghi|jklm|nopq|rstu").reclaim_refusal(0) == :no_room(0)
-  expect drive_with("a|bcde|fghi|jklm|nopq|rst").reclaim_refusal(0) is none
+  expect drive_with("a|bcde|fghi|jklm|nopq|rstu").erase_refusal(0) == :no_room(0)
+  expect drive_with("a|bcde|fghi|jklm|nopq|rst").erase_refusal(0) is none
 }
 
 test "a worn-out block can be filled once more, but not erased" {
   var drive = drive_with("a")
   for _ in 0..3 {
-    drive.reclaim(0, [1])
+    drive.erase(0, [1])
     drive.write("a", 0)
   }
 
-  expect drive.reclaim(0, [2]) fails :worn_out(0)
+  expect drive.erase(0, [2]) fails :worn_out(0)
   expect drive.picture() == "a|(a) (a) (a)||||"
 }
 
@@ -105,8 +105,8 @@ test "random play runs until the drive is dead, and keeps just the undeleted fil
       file = "file {rng.below(12)}"
       drive.write(file, id) catch _ { continue }
       written.add(file)
-    } else if drive.reclaim_refusal(id) is none {
-      // A reclaim that's allowed can always be finished, wherever its first survivors go.
+    } else if drive.erase_refusal(id) is none {
+      // An erase that's allowed can always be finished, wherever its first survivors go.
       var destinations = List<BlockId>()
       while destinations.size < drive.blocks[id].live_pages() {
         to = rng.below(block_count)
@@ -114,7 +114,7 @@ test "random play runs until the drive is dead, and keeps just the undeleted fil
         destinations.push(to)
       }
 
-      drive.reclaim(id, destinations)
+      drive.erase(id, destinations)
     }
 
     live = drive.blocks.flat_map(block => block.pages.filter(page => page.is_live))
@@ -123,13 +123,13 @@ test "random play runs until the drive is dead, and keeps just the undeleted fil
 
   for id in 0..block_count {
     expect drive.write("a", id) fails :full(_)
-    expect drive.reclaim_refusal(id) is not none
+    expect drive.erase_refusal(id) is not none
   }
 }
 
 test "a write is a dead end if it takes the room that the last possible erase needs" {
   drive = drive_with("aabb|cdef|ghij|klmn|opqr|st")
-  expect drive.worth_reclaiming() == [0]
+  expect drive.worth_erasing() == [0]
   expect drive.is_dead_end("c", 5)
   expect not drive.is_dead_end("a", 5)  // That leaves only one survivor to move.
   expect not drive_with("abcd|efgh|ijkl|mnop|qrst|uv").is_dead_end("w", 5)  // Nothing is given up.
@@ -144,7 +144,7 @@ test "no later write undoes a dead end" (steps: List<(u8, BlockId)>) {
     if drive.is_dead_end(file, to) { is_past_saving = true }
     drive.write(file, to)
     if is_past_saving {
-      expect block_ids.all(id => drive.reclaim_refusal(id) is not none)
+      expect block_ids.all(id => drive.erase_refusal(id) is not none)
     }
   }
 }

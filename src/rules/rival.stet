@@ -27,12 +27,12 @@ pub fn Rival.play(self, start: Drive, history: History) -> Drive uses nothing {
   claim before Drive.write(_, file, _) { file == history.incoming() }
 
   // Its wear is one unit for each erase that it makes, and it moves pages only to make those.
-  claim result.total_wear() == start.total_wear() + Drive.reclaim.calls.size
+  claim result.total_wear() == start.total_wear() + Drive.erase.calls.size
   claim every id: BlockId { result.blocks[id].wear >= start.blocks[id].wear }
   claim result.moves <= start.moves + pages_per_block * (result.total_wear() - start.total_wear())
 
   // It can't keep the moves of an erase that it only tried out, or swap its drive for a new one.
-  claim never uses Drive.after_moves except [Drive.reclaim, Rival.destinations]
+  claim never uses Drive.after_moves except [Drive.erase, Rival.destinations]
   claim never uses Drive.new
 
   // Nor can it delete the incoming file's old copy, to save moving it.
@@ -46,14 +46,14 @@ pub fn Rival.play(self, start: Drive, history: History) -> Drive uses nothing {
 
   var drive = start
   {
-    while @block_to_reclaim(drive, history) is some(id) {
+    while @block_to_erase(drive, history) is some(id) {
       // The erases change no file, so only the write below does.
       invariant every file: Text { drive.copies(file) == start.copies(file) }
-      invariant drive.total_wear() == start.total_wear() + Drive.reclaim.calls.size
-      invariant drive.moves <= start.moves + pages_per_block * Drive.reclaim.calls.size
+      invariant drive.total_wear() == start.total_wear() + Drive.erase.calls.size
+      invariant drive.moves <= start.moves + pages_per_block * Drive.erase.calls.size
       decreases block_count * max_wear - drive.total_wear()
 
-      drive.reclaim(id, @destinations(drive, id, history))
+      drive.erase(id, @destinations(drive, id, history))
       if self is :sorter and drive.blocks.count(block => block.is_worn_out()) == 1 {
         park_cold_files(edit drive, id, history)
       }
@@ -68,14 +68,14 @@ pub fn Rival.play(self, start: Drive, history: History) -> Drive uses nothing {
 }
 
 // Both rivals put off moving pages for as long as they safely can, since more may go stale.
-fn Rival.block_to_reclaim(self, drive: Drive, history: History) -> BlockId? {
+fn Rival.block_to_erase(self, drive: Drive, history: History) -> BlockId? {
   proved require not drive.is_dead()
 
   claim never panics
   claim succeeds and if result is some(id) { drive.can_erase(id) } else { drive.total_room() > 0 }
 
-  best = try drive.worth_reclaiming()
-    .min_by(id => (-drive.blocks[id].stale_pages(), drive.blocks[id].wear))
+  best =
+    try drive.worth_erasing().min_by(id => (-drive.blocks[id].stale_pages(), drive.blocks[id].wear))
 
   if drive.blocks[best].live_pages() == 0 and drive.blocks[best].free_pages() == 0 { return best }
   file = history.incoming()
@@ -96,7 +96,7 @@ fn park_cold_files(edit drive: Drive, erased: BlockId, history: History) {
       .min_by(id => drive.blocks[id].wear)
     else return
 
-  drive.reclaim(from, List.filled(pages_per_block, erased))
+  drive.erase(from, List.filled(pages_per_block, erased))
 }
 
 fn is_all_cold(block: Block, history: History) -> Bool {

@@ -37,10 +37,10 @@ test "a rival finds a legal move for any writes" (rival: Rival, letters: List<u8
 // Returns the keys that a person would press to do the same.
 pub fn copy_turn(rival: Rival, edit drive: Drive, history: History, parks: Int) -> Text {
   var keys = ""
-  while rival.block_to_reclaim(drive, history) is some(id) {
+  while rival.block_to_erase(drive, history) is some(id) {
     destinations = rival.destinations(drive, id, history)
     keys.add("e{id + 1}" + destinations.map(to => "{to + 1}").join(""))
-    drive.reclaim(id, destinations)
+    drive.erase(id, destinations)
     if drive.blocks.count(block => block.is_worn_out()) > parks { continue }
 
     unparked = drive

@@ -33,7 +33,7 @@ fn turn_by_job(edit drive: Drive, file: Str) -> Text {
     }
 
     keys.add("e{id + 1}" + destinations.map(to => "{to + 1}").join(""))
-    drive.reclaim(id, destinations)
+    drive.erase(id, destinations)
   }
 
   to = block_for(file, drive)
@@ -43,8 +43,8 @@ fn turn_by_job(edit drive: Drive, file: Str) -> Text {
 
 // It erases when the rivals would, so any lead comes from where it puts the files.
 fn block_to_erase(drive: Drive, file: Str) -> BlockId? {
-  best = try drive.worth_reclaiming()
-    .min_by(id => (-drive.blocks[id].stale_pages(), drive.blocks[id].wear))
+  best =
+    try drive.worth_erasing().min_by(id => (-drive.blocks[id].stale_pages(), drive.blocks[id].wear))
 
   if drive.blocks[best].stale_pages() == 4 { return best }
   if drive.is_dead_end(file, block_for(file, drive)) { best } else { none }
