@@ -20,7 +20,7 @@ const rival_pace = 100ms
 // This runs again after every key, so it changes the state only inside a handler.
 pub fn show(edit play: Play) {
   shown = play.shown_drive()
-  is_out = play.game.drive.is_dead()
+  is_out = play.game.drive.is_out()
   ui.row(() => {
     ui.label("ERASE BY THE BLOCK", style: strong)
     ui.spacer()
@@ -114,7 +114,7 @@ fn show_question(play: Play) {
     wraps: false,
   )
 
-  if play.refusal is some(refusal) { return ui.label(objection_text(refusal), style: alarm) }
+  if play.objection is some(objection) { return ui.label(objection_text(objection), style: alarm) }
   ui.label(question(play), style: if play.step is :warned(_) { alarm } else { Style {} })
 }
 
@@ -225,12 +225,12 @@ fn show_score(name: Str, drive: Drive, history: History) {
     runs.push(run(if block.is_worn_out() { "   " } else { "♥{max_wear - block.wear} " }))
   }
 
-  if drive.is_dead() { runs.push(run("out", alarm)) }
+  if drive.is_out() { runs.push(run("out", alarm)) }
   ui.styled_text(runs, wraps: false)
 }
 
 fn keys_text(play: Play) -> Text {
-  if play.game.drive.is_dead() {
+  if play.game.drive.is_out() {
     return "a try the same writes again   n next puzzle   q menu"
   }
 

@@ -172,7 +172,7 @@ test "each machine keeps every screen of a whole game, and its colors" {
   }
 
   ended = sitting.play().game
-  expect ended.drive.is_dead() and (level.has_deletes() or ended.is_over())
+  expect ended.drive.is_out() and (level.has_deletes() or ended.is_over())
   expect codec.hex(hash.digest()[..8]) == recorded
 }
 

@@ -36,10 +36,8 @@ pub type Game {
     and every at, opponent in @opponents { opponent.rival == Rival.all[at] }
 
   // Nobody who's still playing has skipped a write, or taken an extra one.
-  claim @drive.is_dead() or @drive.writes == @rounds
-  claim every opponent in @opponents {
-    opponent.drive.is_dead() or opponent.drive.writes == @rounds
-  }
+  claim @drive.is_out() or @drive.writes == @rounds
+  claim every opponent in @opponents { opponent.drive.is_out() or opponent.drive.writes == @rounds }
 
   claim has_its_files(@drive, @level, @puzzle)
   claim every opponent in @opponents { has_its_files(opponent.drive, @level, @puzzle) }
@@ -58,8 +56,8 @@ pub type Game {
 
   // A drive that's out never changes.
   claim every method {
-    (@drive == old @drive or not (old @drive).is_dead()) and every at, opponent in old @opponents {
-      @opponents[at].drive == opponent.drive or not opponent.drive.is_dead()
+    (@drive == old @drive or not (old @drive).is_out()) and every at, opponent in old @opponents {
+      @opponents[at].drive == opponent.drive or not opponent.drive.is_out()
     }
   }
 
@@ -103,7 +101,7 @@ pub fn Game.new(level: Level, puzzle: Puzzle) -> Game {
 }
 
 // Writes the incoming file to a block of the player's drive, and lets the rivals take their turns.
-// Then the next write arrives, with its deletes. A drive may be dead in between, but nothing looks
+// Then the next write arrives, with its deletes. A drive may be out in between, but nothing looks
 // at it until they have had the chance to save it.
 pub fn Game.place(edit self, block: BlockId) {
   // The rivals' moves follow from what the player was shown. The workload has no say in them.
@@ -139,7 +137,7 @@ pub fn Game.place(edit self, block: BlockId) {
 
 // Gives the next write to the rivals alone, to see how long they last once the player is out.
 pub fn Game.play_on(edit self) {
-  proved require @drive.is_dead()
+  proved require @drive.is_out()
 
   claim have_taken_turns(@opponents, old @opponents, old @history, @history.just_deleted())
   claim @drive == old @drive and @rounds == old @rounds + 1
@@ -164,7 +162,7 @@ spec fn have_taken_turns(
 ) -> Bool {
   now.size == earlier.size and every at, opponent in earlier {
     now[at].rival == opponent.rival
-      and if opponent.drive.is_dead() {
+      and if opponent.drive.is_out() {
         now[at].drive == opponent.drive
       } else {
         now[at].drive == opponent.rival.play(opponent.drive, history).after_deletes(deletes)
@@ -175,7 +173,7 @@ spec fn have_taken_turns(
 fn after_turns(opponents: [Opponent], history: History, next_deletes: [Text]) -> List<Opponent>
     uses nothing {
   opponents.map(opponent => {
-    if opponent.drive.is_dead() { return opponent }  // No delete may bring it back.
+    if opponent.drive.is_out() { return opponent }  // No delete may bring it back.
     played = opponent.rival.play(opponent.drive, history)
     Opponent { ..opponent, drive: played.after_deletes(next_deletes) }
   })
@@ -198,13 +196,13 @@ pub fn Game.is_over(self) -> Bool {
   claim result
     == (not @drive.has_move() and every opponent in @opponents { not opponent.drive.has_move() })
 
-  @drive.is_dead() and @opponents.all(opponent => opponent.drive.is_dead())
+  @drive.is_out() and @opponents.all(opponent => opponent.drive.is_out())
 }
 
 // Returns true if any drive is out that was still playing at an earlier point of this game.
 pub fn Game.has_gone_out_since(self, earlier: Game) -> Bool {
-  (@drive.is_dead() and not earlier.drive.is_dead())
-    or @opponents.any(opponent => opponent.drive.is_dead() and not earlier.opponents.has(opponent))
+  (@drive.is_out() and not earlier.drive.is_out())
+    or @opponents.any(opponent => opponent.drive.is_out() and not earlier.opponents.has(opponent))
 }
 
 // The rivals whose drives took fewer writes than the player's. A tie doesn't count.

@@ -43,10 +43,10 @@ test "a refused write and an erase both leave the same write waiting" {
   expect game.history == waiting.history and game.opponents == waiting.opponents
 }
 
-test "the rivals play on after the player's drive dies" {
+test "the rivals play on after the player is out" {
   var game = Game.new(:weather, 1)
   for round in 0..24 { game.place(round % 6) }
-  expect game.drive.is_dead() and not game.is_over()
+  expect game.drive.is_out() and not game.is_over()
 
   while not game.is_over() { game.play_on() }
   expect game.opponents.map(opponent => opponent.drive.writes) == [64, 76]
@@ -59,17 +59,17 @@ fn scores(level: Level, puzzle: Puzzle) -> Scores {
   var (writes, history) = workload.start(level, puzzle)
   var greedy = Drive.new(), sorter = Drive.new(), careful = Drive.new()
   history.record(writes.next())
-  while not (greedy.is_dead() and sorter.is_dead() and careful.is_dead()) {
+  while not (greedy.is_out() and sorter.is_out() and careful.is_out()) {
     next = writes.next()
-    if not greedy.is_dead() {
+    if not greedy.is_out() {
       greedy = Rival.greedy.play(greedy, history).after_deletes(next.deletes)
     }
 
-    if not sorter.is_dead() {
+    if not sorter.is_out() {
       sorter = Rival.sorter.play(sorter, history).after_deletes(next.deletes)
     }
 
-    if not careful.is_dead() {
+    if not careful.is_out() {
       _ = Strategy.careful.take_turn(edit careful, history)
       careful.delete(next.deletes)
     }
@@ -95,7 +95,7 @@ fn game_given_up_after(level: Level, puzzle: Puzzle, rounds: Int) -> (Game, List
   var game = Game.new(level, puzzle), writes = List<Text>()
   while not game.is_over() {
     writes.push(game.history.incoming())
-    if game.drive.is_dead() {
+    if game.drive.is_out() {
       game.play_on()
       continue
     }
@@ -132,8 +132,8 @@ test "the writes and the rivals' scores don't depend on when the player goes out
   expect player_scores.size > 1
 }
 
-// A drive that died after this many writes, from 24 to 96.
-fn dead_drive(score: Int) -> Drive {
+// A drive that went out after this many writes, from 24 to 96.
+fn drive_out_after(score: Int) -> Drive {
   var drive = Drive.new()
   before_last_filling = score - block_count * pages_per_block
   while drive.writes < before_last_filling {
@@ -147,7 +147,7 @@ fn dead_drive(score: Int) -> Drive {
     for page in 0..pages_per_block { drive.write("cold {id} {page}", id) }
   }
 
-  expect drive.is_dead() and drive.writes == score
+  expect drive.is_out() and drive.writes == score
   drive
 }
 
@@ -155,10 +155,10 @@ fn dead_drive(score: Int) -> Drive {
 pub fn finished_game(player: Int, greedy: Int, sorter: Int) -> Game {
   Game {
     ..Game.new(:weather, 1),
-    drive: dead_drive(player),
+    drive: drive_out_after(player),
     opponents: [
-      Opponent { rival: :greedy, drive: dead_drive(greedy) },
-      Opponent { rival: :sorter, drive: dead_drive(sorter) },
+      Opponent { rival: :greedy, drive: drive_out_after(greedy) },
+      Opponent { rival: :sorter, drive: drive_out_after(sorter) },
     ],
   }
 }
@@ -207,7 +207,7 @@ const all_alive = "a b c d e f g h i j k l m n o p q r s t u v w x"
 test "the incoming write's deletes can save any of the three drives" {
   var game = game_of("{all_alive} y-abcd")
   for _ in 0..24 { game.place_anywhere() }
-  expect game.drives().all(drive => drive.free_pages() == 0 and not drive.is_dead())
+  expect game.drives().all(drive => drive.free_pages() == 0 and not drive.is_out())
 
   game.erase(0, [])
   game.place(0)
@@ -220,7 +220,7 @@ test "a later delete doesn't reach a drive that's out, whoever plays on" {
     var game = game_of("{all_alive} y-{saving} z-efghijkl")
     for round in 0..24 { game.place(round % 6) }
     earlier = game.drives()
-    if game.drive.is_dead() {
+    if game.drive.is_out() {
       game.play_on()
     } else {
       game.erase(0, [])

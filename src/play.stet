@@ -20,7 +20,8 @@ pub type Step =
   // The drive itself doesn't change until every survivor has a destination.
   | moving(from: BlockId, destinations: List<BlockId>)
 
-// Why a choice of a block, or a take-back, was refused.
+// Why the player's key was refused. A `Refusal` is just one kind: the drive's reason for refusing a
+// block. The others are about take-backs, of which a drive knows nothing.
 pub type Objection =
   | bad_choice(Refusal)
   | no_take_backs_left
@@ -32,7 +33,7 @@ pub type Play {
   pub readonly game: Game,
   pub readonly step: Step = :placing,
   // Why the last choice or take-back was refused, if it was.
-  pub readonly refusal: Objection? = none,
+  pub readonly objection: Objection? = none,
   // The game just before the latest move, unless that has been taken back. A move is a write that
   // was taken, or an erase that was finished.
   before_move: Game? = none,
@@ -79,9 +80,9 @@ pub type Play {
   claim every pub method except [take_back] { @take_backs_left == old @take_backs_left }
 
 spec fn keeps_drives_that_are_out(now: Game, earlier: Game) -> Bool {
-  (now.drive == earlier.drive or not earlier.drive.is_dead())
+  (now.drive == earlier.drive or not earlier.drive.is_out())
     and every at, opponent in earlier.opponents {
-      now.opponents[at].drive == opponent.drive or not opponent.drive.is_dead()
+      now.opponents[at].drive == opponent.drive or not opponent.drive.is_out()
     }
 }
 
@@ -142,13 +143,13 @@ spec fn has_moved_or_erased(now: Play, earlier: Play, from: BlockId, chosen: [Bl
 // A player who isn't out always has a block to choose, if need be after e or Esc. Nobody goes out
 // partway through an erase.
 pub proof fn player_is_never_stuck(play: Play) {
-  claim play.game.drive.is_dead() == every block: BlockId {
+  claim play.game.drive.is_out() == every block: BlockId {
     not Play { game: play.game, step: :placing }.allows(block)
       and not Play { game: play.game, step: :choosing_erase }.allows(block)
   }
 
   claim if play.step is :moving(_, _) {
-    not play.game.drive.is_dead() and any block: BlockId { play.allows(block) }
+    not play.game.drive.is_out() and any block: BlockId { play.allows(block) }
   }
 
   if play.step is :moving(from, destinations) {
@@ -189,33 +190,33 @@ pub fn Play.file_in_hand(self) -> Text {
 
 // Once the player is out, the rivals take the next write alone.
 pub fn Play.play_on(edit self) {
-  claim if old @game.drive.is_dead() {
+  claim if old @game.drive.is_out() {
     @game.rounds == old @game.rounds + 1
   } else {
     identical(self, old self)
   }
 
-  if @game.drive.is_dead() { @game.play_on() }
+  if @game.drive.is_out() { @game.play_on() }
 }
 
 pub fn Play.start_erase(edit self) {
   claim identical(@game, old @game) and @step is :choosing_erase
 
-  (@step, @refusal) = (:choosing_erase, none)
+  (@step, @objection) = (:choosing_erase, none)
 }
 
 pub fn Play.cancel(edit self) {
   claim identical(@game, old @game) and @step is :placing
 
-  (@step, @refusal) = (:placing, none)
+  (@step, @objection) = (:placing, none)
 }
 
 pub fn Play.choose(edit self, block: BlockId) {
-  claim (@refusal is none) == (old self).allows(block)
-  claim if @refusal is none { has_chosen(self, old self, block) }
+  claim (@objection is none) == (old self).allows(block)
+  claim if @objection is none { has_chosen(self, old self, block) }
 
   // A refused choice changes nothing, but it does come between a warning and its answer.
-  claim if @refusal is not none {
+  claim if @objection is not none {
     identical(@game, old @game)
       and if old @step is :warned(_) { @step is :placing } else { @step == old @step }
   }
@@ -240,29 +241,29 @@ pub fn Play.choose(edit self, block: BlockId) {
   }
 
   earlier = @game
-  @refusal = none
+  @objection = none
   @step = apply(edit @game, @step, block) catch refusal {
-    @refusal = :bad_choice(refusal)
+    @objection = :bad_choice(refusal)
     if @step is :warned(_) { :placing } else { @step }
   }
 
-  if @refusal is none and @step is :placing { @before_move = earlier }
+  if @objection is none and @step is :placing { @before_move = earlier }
 }
 
 // Takes back the latest move. During an erase or a warning, it only cancels that.
 pub fn Play.take_back(edit self) {
   claim if old @step is not :placing {
-    identical(self, Play { ..old self, step: :placing, refusal: none })
+    identical(self, Play { ..old self, step: :placing, objection: none })
   } else if old @take_backs_left == 0 {
-    identical(self, Play { ..old self, refusal: :no_take_backs_left })
+    identical(self, Play { ..old self, objection: :no_take_backs_left })
   } else if old @before_move is some(game) {
     if has_put_out(old @game, game) {
-      identical(self, Play { ..old self, refusal: :drive_went_out })
+      identical(self, Play { ..old self, objection: :drive_went_out })
     } else {
       identical(self, Play { game, take_backs_left: old @take_backs_left - 1 })
     }
   } else {
-    identical(self, Play { ..old self, refusal: :nothing_to_take_back })
+    identical(self, Play { ..old self, objection: :nothing_to_take_back })
   }
 
   if @step is not :placing { return @cancel() }
@@ -270,11 +271,11 @@ pub fn Play.take_back(edit self) {
   earlier = @before_move else return @refuse(:nothing_to_take_back)
   if @game.has_gone_out_since(earlier) { return @refuse(:drive_went_out) }
 
-  (@game, @before_move, @refusal) = (earlier, none, none)
+  (@game, @before_move, @objection) = (earlier, none, none)
   @take_backs_left -= 1
 }
 
-fn Play.refuse(edit self, objection: Objection) { @refusal = objection }
+fn Play.refuse(edit self, objection: Objection) { @objection = objection }
 
 // Carries out the choice of a block, and returns the next step, which is :placing if that made a
 // move.

@@ -18,12 +18,12 @@ pub data Played { game: Game, keys: Text }
 
 pub fn played(strategy: Strategy, level: Level, puzzle: Int) -> Played {
   var play = Play.new(Game.new(level, puzzle)), pressed = ""
-  while not play.game.drive.is_dead() {
+  while not play.game.drive.is_out() {
     var drive = copy play.game.drive
     keys = strategy.take_turn(edit drive, play.game.history)
     for key in keys.chars {
       press(edit play, "{key}")
-      expect play.refusal is none
+      expect play.objection is none
     }
 
     pressed.add(keys)

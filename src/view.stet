@@ -77,7 +77,7 @@ fn show_game(edit app: App) {
   board.show(edit play)
 
   level = play.game.level
-  if play.game.drive.is_dead() {
+  if play.game.drive.is_out() {
     if ui.is_pressed(:char('a')) { app.start(level) }
     if ui.is_pressed(:char('n')) {
       app.next_puzzle()

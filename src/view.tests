@@ -158,7 +158,7 @@ fn score_row(name: Str, drive: Drive) -> Text {
     row.add("·".repeat(4 - block.pages.size) + ["♥3", "♥2", "♥1", ""][block.wear])
   }
 
-  if drive.is_dead() { "{row} out" } else { row }
+  if drive.is_out() { "{row} out" } else { row }
 }
 
 fn single_spaced(line: Text) -> Text { line.words().list().join(" ") }
@@ -169,7 +169,7 @@ test "each key makes its own move and no other, and the screen shows the result"
   var sitting = Sitting.new(new_game(level, puzzle)), rng = random.new(puzzle)
   var twin = Play.new(Game.new(level, puzzle))
   keys = "123456123456123456eeee\x1b07anuy "
-  while not twin.game.drive.is_dead() {
+  while not twin.game.drive.is_out() {
     at = rng.below(keys.size)
     match keys[at] {
       '1'..='6' => twin.choose(keys[at] - '1')
@@ -184,7 +184,7 @@ test "each key makes its own move and no other, and the screen shows the result"
     play = sitting.play()
     expect play.step == twin.step and play.game.history == twin.game.history
     expect play.game.drive == twin.game.drive
-    expect screen.contains("Your drive died") == twin.game.drive.is_dead()
+    expect screen.contains("Your drive died") == twin.game.drive.is_out()
 
     shown = twin.shown_drive()
     for id in 0..6 { expect screen.block(id) == block_lines(shown, id) }
@@ -196,7 +196,7 @@ test "each key makes its own move and no other, and the screen shows the result"
     }
 
     heading = if twin.step is :moving(_, _) { "Move" } else { "Write {twin.game.rounds + 1}" }
-    expect twin.game.drive.is_dead()
+    expect twin.game.drive.is_out()
       or single_spaced(screen.heading()).starts_with("{heading} {twin.file_in_hand()} ")
   }
 

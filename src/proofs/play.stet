@@ -11,7 +11,7 @@ pub fn write_is_redone(play: Play, block: BlockId) -> ProofOnly<Bool> {
   made.choose(block)
   var again = copy made
   again.take_back()
-  if made.game.drive == play.game.drive or again.refusal is not none { return proof_only(true) }
+  if made.game.drive == play.game.drive or again.objection is not none { return proof_only(true) }
 
   again.choose(block)
   if again.step is :warned(_) { again.choose(block) }
@@ -27,7 +27,7 @@ pub fn erase_is_redone(play: Play, block: BlockId) -> ProofOnly<Bool> {
   made.choose(block)
   var again = copy made
   again.take_back()
-  if made.game.drive == play.game.drive or again.refusal is not none { return proof_only(true) }
+  if made.game.drive == play.game.drive or again.objection is not none { return proof_only(true) }
 
   again.start_erase()
   if play.step is :moving(from, destinations) { again.choose_again(from, destinations) }

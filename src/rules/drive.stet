@@ -218,7 +218,7 @@ pub fn Drive.write(edit self, file: Str, to: BlockId) {
     @total_room() == old @total_room() - 1 and @moves == old @moves
   }
 
-  claim if (old self).is_dead() { fails }
+  claim if (old self).is_out() { fails }
   claim if old @is_past_erasing() { @is_past_erasing() }
 
   prove every id: BlockId { @blocks[id].copies(file) <= 1 } by {
@@ -384,7 +384,7 @@ pub fn Drive.erase(edit self, id: BlockId, destinations: [BlockId]) {
   claim succeeds == (old self).can_erase_with(id, destinations)
   claim if succeeds { is_erased(self, old self, id, destinations) }
   claim has_same_files(self, old self) and @writes == old @writes
-  claim if (old self).is_dead() or old @is_past_erasing() { fails }
+  claim if (old self).is_out() or old @is_past_erasing() { fails }
   claim if fails { self == old self }
   claim if succeeds {
     @blocks[id].pages.is_empty() and @blocks[id].wear == old @blocks[id].wear + 1
@@ -422,8 +422,8 @@ pub proof fn next_survivor_has_a_place(drive: Drive, from: BlockId, destinations
   }
 }
 
-// A dead drive has no free page, and no way to get one.
-pub fn Drive.is_dead(self) -> Bool {
+// A drive is out when it has no free page, and no way to get one. The screen says that it died.
+pub fn Drive.is_out(self) -> Bool {
   claim result == not @has_move()
 
   @free_pages() == 0 and @blocks.all(block => block.is_worn_out() or block.live_pages() > 0)
@@ -442,7 +442,7 @@ pub fn Drive.worth_erasing(self) -> List<BlockId> {
 
 // Returns true if a write would give up the last chance to win back a page. Unless a file is
 // deleted, that's for good, since each later write takes a free page and makes at most one survivor
-// stale.
+// stale. A dead end isn't the same as being out: the drive can still fill the pages that are free.
 pub fn Drive.is_dead_end(self, file: Str, to: BlockId) -> Bool {
   claim succeeds == (@room(to) > 0)
   claim if succeeds {

@@ -88,14 +88,14 @@ test "a worn-out block can be filled once more, but not erased" {
   expect drive.picture() == "a|(a) (a) (a)||||"
 }
 
-test "a full drive is dead unless a block has nothing alive" {
-  expect drive_with("aaaa|bbbb|cccc|dddd|eeee|ffff").is_dead()
-  expect not drive_with("aaaa|bbbb|cccc|dddd|eeee|fffa").is_dead()
+test "a full drive is out unless a block has nothing alive" {
+  expect drive_with("aaaa|bbbb|cccc|dddd|eeee|ffff").is_out()
+  expect not drive_with("aaaa|bbbb|cccc|dddd|eeee|fffa").is_out()
 }
 
-test "random play runs until the drive is dead, and keeps just the undeleted files" (seed: u32) {
+test "random play runs until the drive is out, and keeps just the undeleted files" (seed: u32) {
   var rng = random.new(seed), drive = Drive.new(), written = Set<Text>()
-  while not drive.is_dead() {
+  while not drive.is_out() {
     id = rng.below(block_count)
     if rng.below(8) == 0 {
       file = "file {rng.below(12)}"

@@ -13,11 +13,11 @@ pub table Rival | title: Str | habit: Str {
   sorter        | "Sorter"   | "keeps hot, warm and cold files apart"
 }
 
-// Returns the rival's drive after it has dealt with the incoming write. A dead drive stays as it
-// is.
+// Returns the rival's drive after it has dealt with the incoming write. A drive that's out stays as
+// it is.
 pub fn Rival.play(self, start: Drive, history: History) -> Drive uses nothing {
-  claim if start.is_dead() { result == start } else { result.writes == start.writes + 1 }
-  claim start.is_dead() or result.copies(history.incoming()) == 1
+  claim if start.is_out() { result == start } else { result.writes == start.writes + 1 }
+  claim start.is_out() or result.copies(history.incoming()) == 1
   claim every file: Text {
     file == history.incoming() or result.copies(file) == start.copies(file)
   }
@@ -42,7 +42,7 @@ pub fn Rival.play(self, start: Drive, history: History) -> Drive uses nothing {
   claim never panics
   claim terminates
 
-  if start.is_dead() { return start }
+  if start.is_out() { return start }
 
   var drive = start
   {
@@ -69,7 +69,7 @@ pub fn Rival.play(self, start: Drive, history: History) -> Drive uses nothing {
 
 // Both rivals put off moving pages for as long as they safely can, since more may go stale.
 fn Rival.block_to_erase(self, drive: Drive, history: History) -> BlockId? {
-  proved require not drive.is_dead()
+  proved require not drive.is_out()
 
   claim never panics
   claim succeeds and if result is some(id) { drive.can_erase(id) } else { drive.total_room() > 0 }

@@ -22,7 +22,7 @@ data State {
   history: History,
   rounds: Int,
   step: Step,
-  refusal: Objection?,
+  objection: Objection?,
   left: Int,
 }
 
@@ -32,7 +32,7 @@ fn Play.state(self) -> State {
     history: @game.history,
     rounds: @game.rounds,
     step: @step,
-    refusal: @refusal,
+    objection: @objection,
     left: @take_backs_left,
   }
 }
@@ -46,12 +46,12 @@ test "a take-back restores the game from before the latest write or erase" {
 
 test "only the latest move can be taken back" {
   keys = each("", "11u", "11ue1\x1b")
-  expect state_after("{keys}u") == State { ..state_after(keys), refusal: :nothing_to_take_back }
+  expect state_after("{keys}u") == State { ..state_after(keys), objection: :nothing_to_take_back }
 }
 
 test "a fourth take-back is refused" {
   keys = "1u1u1u" + each("", "1")
-  expect state_after("{keys}u") == State { ..state_after(keys), refusal: :no_take_backs_left }
+  expect state_after("{keys}u") == State { ..state_after(keys), objection: :no_take_backs_left }
 }
 
 // On Film studio's puzzle 1, the last of these gives the warning.
@@ -66,11 +66,11 @@ test "during an erase or a warning, a take-back only cancels it, even with none 
 
 test "the write that put the player out can't be taken back, even once the rivals play on" {
   var play = play_after("{nearly_full}66", :weather, 1)
-  expect play.game.drive.is_dead()
+  expect play.game.drive.is_out()
   for _ in 0..each(0, 1, 60) { play.play_on() }
   out = play.state()
   play.take_back()
-  expect play.state() == State { ..out, refusal: :drive_went_out }
+  expect play.state() == State { ..out, objection: :drive_went_out }
 }
 
 test "the write that put a rival out can't be taken back, but any other move can" {
@@ -83,10 +83,10 @@ test "the write that put a rival out can't be taken back, but any other move can
 
     var undone = copy play
     undone.take_back()
-    if undone.refusal is none {
+    if undone.objection is none {
       expect undone.state() == State { ..earlier, left: 2 }
     } else {
-      expect undone.state() == State { ..play.state(), refusal: :drive_went_out }
+      expect undone.state() == State { ..play.state(), objection: :drive_went_out }
       standing.push(play.game.rounds)
     }
 
@@ -119,7 +119,7 @@ test "any move that's taken back and made again leaves the rest of the game as i
     press(edit redone, move)
     if rng.below(20) == 0 {
       press(edit redone, "u")
-      press(edit redone, if redone.refusal is none { move } else { "\x1b" })
+      press(edit redone, if redone.objection is none { move } else { "\x1b" })
     }
 
     expect State { ..redone.state(), left: 3 } == plain.state()
@@ -139,7 +139,7 @@ test "any keys leave the game that the moves still standing would make" (
     at = rng.below(keys.size)
     (key, was) = (keys[at..at + 1], play.state())
     press(edit play, key)
-    if play.game.drive.is_dead() { break }
+    if play.game.drive.is_out() { break }
 
     if key == "u" and was.step is :placing and has_moved and taken_back < 3 {
       _ = standing.pop()
@@ -152,7 +152,7 @@ test "any keys leave the game that the moves still standing would make" (
     unfinished = if play.step is :placing { "" } else { unfinished + key }
     if key == "u" {
       replayed = play_after(standing.join(""), level, puzzle).state()
-      expect State { ..play.state(), refusal: none } == State { ..replayed, left: 3 - taken_back }
+      expect State { ..play.state(), objection: none } == State { ..replayed, left: 3 - taken_back }
     }
   }
 }
@@ -266,7 +266,7 @@ test "u says so if the latest write put a rival out, and uses no take-back" {
   var sitting = Sitting.new(new_game(:weather, 2))
   for key in keys.chars {
     _ = sitting.screens("{key}")
-    if sitting.play().game.opponents[0].drive.is_dead() { break }
+    if sitting.play().game.opponents[0].drive.is_out() { break }
   }
 
   out = sitting.screen()
