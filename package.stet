@@ -5,5 +5,5 @@ limits src/main.stet
   may run nothing
 
 // The rivals live here, with all that they may know. The folder can't import the rest of the
-// program, so no rival can look up a level's jobs or run a workload ahead.
+// program, so no rival can look up a machine's jobs or run a workload ahead.
 folder src/rules trusted

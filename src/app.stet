@@ -1,6 +1,6 @@
 // The state of the whole interface: the menu's choices, and the game if one is under way.
 import ./game { Game }
-import ./level { Level }
+import ./machine { Machine }
 import ./play { Play }
 import ./workload { Puzzle, last_puzzle }
 
@@ -13,7 +13,7 @@ pub data App {
   dialog: Dialog? = none,
 }
 
-pub fn App.start(edit self, level: Level) { @play = Play.new(Game.new(level, @puzzle)) }
+pub fn App.start(edit self, machine: Machine) { @play = Play.new(Game.new(machine, @puzzle)) }
 
 // The puzzle numbers go round in a circle.
 pub fn App.next_puzzle(edit self) { @puzzle = @puzzle % last_puzzle + 1 }

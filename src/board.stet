@@ -24,7 +24,7 @@ pub fn show(edit play: Play) {
   ui.row(() => {
     ui.label("ERASE BY THE BLOCK", style: strong)
     ui.spacer()
-    ui.label("{play.game.level.title}, puzzle {play.game.puzzle}", style: muted)
+    ui.label("{play.game.machine.title}, puzzle {play.game.puzzle}", style: muted)
   })
 
   ui.row(() => for id in block_ids { show_block(play, shown, id) })
@@ -59,9 +59,9 @@ fn handle_keys(edit play: Play) {
 
 fn show_block(play: Play, shown: Drive, id: BlockId) {
   block = shown.blocks[id]
-  life = if block.is_worn_out() { "worn" } else { "♥".repeat(max_wear - block.wear) }
+  hearts = if block.is_worn_out() { "worn" } else { "♥".repeat(max_wear - block.wear) }
   ui.panel(
-    "{id + 1} {life}",
+    "{id + 1} {hearts}",
     width: :fixed(block_width),
     height: :fixed(pages_per_block + 2),
     border_style: border_style(play, shown, id),
@@ -74,7 +74,7 @@ fn show_page(play: Play, page: Page) {
   if not page.is_live { return ui.label("░".repeat(block_width - 2), style: muted) }
 
   history = play.game.history
-  life = if page.file == history.incoming() {
+  guess = if page.file == history.incoming() {
     "0"
   } else if history.forecast(page.file) is some(forecast) {
     "{forecast.due_in}"
@@ -83,7 +83,7 @@ fn show_page(play: Play, page: Page) {
   }
 
   style = Style { ..heat_style(history.heat(page.file)), reverse: page.file == play.file_in_hand() }
-  ui.label(page.file.pad_end(name_width) + life.pad_start(3), style: style)
+  ui.label(page.file.pad_end(name_width) + guess.pad_start(3), style: style)
 }
 
 // The blocks that can be chosen now stand out from the others.
@@ -103,7 +103,7 @@ fn show_question(play: Play) {
   file = play.file_in_hand()
   heading = if play.step is :moving(_, _) { "Move" } else { "Write {play.game.drive.writes + 1}" }
   rhythm = if history.forecast(file) is some(forecast) {
-    wording = if play.game.level.has_deletes() { "lives about" } else { "about every" }
+    wording = if play.game.machine.has_deletes() { "lives about" } else { "about every" }
     "{history.heat(file)}, {wording} {forecast.beat.with_noun("write", "writes")}"
   } else {
     "cold, no rhythm seen"
@@ -122,7 +122,7 @@ fn question(play: Play) -> Text {
   match play.step {
     :placing if play.game.drive.free_pages() == 0 => "No page is free. Press e to erase a block."
     :placing => "Write it to which block?"
-    :warned(block) if play.game.level.has_deletes() =>
+    :warned(block) if play.game.machine.has_deletes() =>
       "After that, only a delete could make room to erase. Press e, or {block + 1} to insist."
     :warned(block) =>
       "That leaves no room to erase, ever. Press e to erase first, or {block + 1} to insist."
@@ -196,7 +196,7 @@ fn refusal_text(refusal: Refusal) -> Text {
 fn show_history(game: Game, in_hand: Str) {
   ui.label("The last {window} writes, with the newest at the right", style: muted)
   ui.row(height: :fixed(history_rows), gap: 4, children: () => {
-    for files in game.level.files().chunks(history_rows) {
+    for files in game.machine.files().chunks(history_rows) {
       ui.column(
         () => for file in files {
           ui.styled_text(timeline(game.history, file, file == in_hand), wraps: false)

@@ -1,7 +1,7 @@
 import codec
 import sha256 { Sha256 }
 import ./app { App }
-import ./level { Level }
+import ./machine { Machine }
 import ./play { played }
 import ./tests/screen {
   Sitting, before_last_page, nearly_full, new_game, opening, screen_after, scripted, weather,
@@ -36,8 +36,8 @@ test "the board shows the drive, the incoming write, the history and the scores"
     """
 }
 
-test "every level's files fit on the board" {
-  files = each(Level.all).files()
+test "every machine's files fit on the board" {
+  files = each(Machine.all).files()
   expect files.size <= 2 * history_rows and Set.of(files).size == files.size
   expect files.all(file => file.size <= name_width)
 }
@@ -154,25 +154,25 @@ test "there's no warning if the only erases that a write rules out would win not
 
 // A change to any character or color on the board means recording these hashes again.
 test "each machine keeps every screen of a whole game, and its colors" {
-  (level, recorded) = each(
-    (Level.weather, "f37d82cde61def80"),
-    (Level.laptop, "fd1873083d0c16d3"),
-    (Level.build, "48b21734ef078229"),
-    (Level.observatory, "666d537975b8018f"),
-    (Level.print_shop, "b02e077ff6679afb"),
-    (Level.film_studio, "c006c08f5207f61a"),
+  (machine, recorded) = each(
+    (Machine.weather, "f37d82cde61def80"),
+    (Machine.laptop, "fd1873083d0c16d3"),
+    (Machine.build, "48b21734ef078229"),
+    (Machine.observatory, "666d537975b8018f"),
+    (Machine.print_shop, "b02e077ff6679afb"),
+    (Machine.film_studio, "c006c08f5207f61a"),
   )
 
-  var sitting = Sitting.new(new_game(level, 2)), hash = Sha256.new()
-  for screen in sitting.screens(played(:careful, level, 2).keys) {
-    expect level.has_deletes() or not screen.contains("×")
+  var sitting = Sitting.new(new_game(machine, 2)), hash = Sha256.new()
+  for screen in sitting.screens(played(:careful, machine, 2).keys) {
+    expect machine.has_deletes() or not screen.contains("×")
     for Run { text, style, .. } in screen.runs.flat_map(row => row) {
       hash.add("{text} {style.color} {style.bold} {style.dim} {style.reverse}\n")
     }
   }
 
   ended = sitting.play().game
-  expect ended.drive.is_out() and (level.has_deletes() or ended.is_over())
+  expect ended.drive.is_out() and (machine.has_deletes() or ended.is_over())
   expect codec.hex(hash.digest()[..8]) == recorded
 }
 

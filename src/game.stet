@@ -1,6 +1,6 @@
 // One game: the player and the rivals each have a drive, and all of them get the same writes and
 // deletes.
-import ./level { Level }
+import ./machine { Machine }
 import ./rules/drive { BlockId, Drive, has_same_wear, is_erased }
 import ./rules/history { History, Write, window }
 import ./rules/rival { Rival }
@@ -16,7 +16,7 @@ pub type Outcome =
   | tied(leaders: List<Rival>, margin: Int)
 
 pub type Game {
-  pub readonly level: Level,
+  pub readonly machine: Machine,
   pub readonly puzzle: Puzzle,
   workload: Workload,
   pub readonly history: History,
@@ -27,7 +27,7 @@ pub type Game {
 }
   // The incoming writes and their deletes are the puzzle's, in order and with none dropped. The
   // history ends with the write that's waiting, so it has nothing of the future.
-  claim replay(@level, @puzzle, @rounds + 1) is some(run)
+  claim replay(@machine, @puzzle, @rounds + 1) is some(run)
     and identical(@workload, run.rest)
     and @history.writes == (run.opening + run.writes).last_items(window)
 
@@ -39,12 +39,12 @@ pub type Game {
   claim @drive.is_out() or @drive.writes == @rounds
   claim every opponent in @opponents { opponent.drive.is_out() or opponent.drive.writes == @rounds }
 
-  claim has_its_files(@drive, @level, @puzzle)
-  claim every opponent in @opponents { has_its_files(opponent.drive, @level, @puzzle) }
+  claim has_its_files(@drive, @machine, @puzzle)
+  claim every opponent in @opponents { has_its_files(opponent.drive, @machine, @puzzle) }
 
   // The rivals' drives change only by a turn in each round, whatever the player does.
   claim every method {
-    @level == old @level
+    @machine == old @machine
       and @puzzle == old @puzzle
       and if @rounds == old @rounds {
         @opponents == old @opponents
@@ -64,8 +64,8 @@ pub type Game {
 // The drive has exactly one current copy of each file among the puzzle's writes that it has taken
 // and not since seen deleted, and none of any other. Even if it's out, the last deletes that it saw
 // came with the first write that it hasn't taken.
-spec fn has_its_files(drive: Drive, level: Level, puzzle: Puzzle) -> Bool {
-  replay(level, puzzle, drive.writes + 1) is some(run)
+spec fn has_its_files(drive: Drive, machine: Machine, puzzle: Puzzle) -> Bool {
+  replay(machine, puzzle, drive.writes + 1) is some(run)
     and every file: Text { drive.copies(file) == Int(is_kept(file, run.writes)) }
 }
 
@@ -88,16 +88,16 @@ proof fn kept_after_one_more(writes: [Write], next: Write) {
   }
 }
 
-pub fn Game.new(level: Level, puzzle: Puzzle) -> Game {
-  claim result.level == level and result.puzzle == puzzle and result.rounds == 0
+pub fn Game.new(machine: Machine, puzzle: Puzzle) -> Game {
+  claim result.machine == machine and result.puzzle == puzzle and result.rounds == 0
   claim every block in result.drive.blocks { block.pages.is_empty() and block.wear == 0 }
   claim every opponent in result.opponents { opponent.drive == result.drive }
 
-  var (writes, history) = workload.start(level, puzzle)
+  var (writes, history) = workload.start(machine, puzzle)
   history.record(writes.next())
   drive = Drive.new()
   opponents = Rival.all.map(rival => Opponent { rival, drive })
-  Game { level, puzzle, workload: writes, history, drive, opponents }
+  Game { machine, puzzle, workload: writes, history, drive, opponents }
 }
 
 // Writes the incoming file to a block of the player's drive, and lets the rivals take their turns.
@@ -125,7 +125,7 @@ pub fn Game.place(edit self, block: BlockId) {
 
   @drive.write(@history.incoming(), block)
   next = @workload.next()
-  proof if replay(@level, @puzzle, @rounds + 1) is some(run) {
+  proof if replay(@machine, @puzzle, @rounds + 1) is some(run) {
     kept_after_one_more(run.writes, next)
   }
 
@@ -143,7 +143,7 @@ pub fn Game.play_on(edit self) {
   claim @drive == old @drive and @rounds == old @rounds + 1
 
   next = @workload.next()
-  proof if replay(@level, @puzzle, @rounds + 1) is some(run) {
+  proof if replay(@machine, @puzzle, @rounds + 1) is some(run) {
     kept_after_one_more(run.writes, next)
   }
 

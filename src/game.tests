@@ -14,8 +14,8 @@ pub fn live_files(drive: Drive) -> List<Text> {
     .sorted()
 }
 
-test "all three drives get the same writes" (level: Level, puzzle: Puzzle) {
-  var game = Game.new(level, puzzle)
+test "all three drives get the same writes" (machine: Machine, puzzle: Puzzle) {
+  var game = Game.new(machine, puzzle)
   for round in 1..=24 {
     game.place_anywhere()
     for opponent in game.opponents {
@@ -55,8 +55,8 @@ test "the rivals play on after the player is out" {
 
 data Scores { greedy: Int, sorter: Int, careful: Int }
 
-fn scores(level: Level, puzzle: Puzzle) -> Scores {
-  var (writes, history) = workload.start(level, puzzle)
+fn scores(machine: Machine, puzzle: Puzzle) -> Scores {
+  var (writes, history) = workload.start(machine, puzzle)
   var greedy = Drive.new(), sorter = Drive.new(), careful = Drive.new()
   history.record(writes.next())
   while not (greedy.is_out() and sorter.is_out() and careful.is_out()) {
@@ -81,18 +81,18 @@ fn scores(level: Level, puzzle: Puzzle) -> Scores {
 }
 
 test "with no deletes, sorting pays, and careful play can beat both rivals" {
-  level = each(Level.weather, :laptop, :build, :observatory)
-  games = List.filled_by(30, index => scores(level, index + 1))
+  machine = each(Machine.weather, :laptop, :build, :observatory)
+  games = List.filled_by(30, index => scores(machine, index + 1))
   expect games.count(game => game.sorter > game.greedy) >= 24
 
   wins = games.count(game => game.careful > max(game.greedy, game.sorter))
-  expect wins >= if level is :observatory { 6 } else { 20 }
+  expect wins >= if machine is :observatory { 6 } else { 20 }
 }
 
 // Plays the whole game. After some rounds, the player only erases when there's no other move.
 // Returns the finished game, and the writes that came in.
-fn game_given_up_after(level: Level, puzzle: Puzzle, rounds: Int) -> (Game, List<Text>) {
-  var game = Game.new(level, puzzle), writes = List<Text>()
+fn game_given_up_after(machine: Machine, puzzle: Puzzle, rounds: Int) -> (Game, List<Text>) {
+  var game = Game.new(machine, puzzle), writes = List<Text>()
   while not game.is_over() {
     writes.push(game.history.incoming())
     if game.drive.is_out() {
@@ -119,12 +119,12 @@ fn Game.erase_anything(edit self) {
 }
 
 test "the writes and the rivals' scores don't depend on when the player goes out" {
-  (level, puzzle) = (each(Level.all), each(1, 2, 99_999))
-  alone = scores(level, puzzle)
+  (machine, puzzle) = (each(Machine.all), each(1, 2, 99_999))
+  alone = scores(machine, puzzle)
   var player_scores = Set<Int>()
   for rounds in [0, 30, 100] {
-    (game, writes) = game_given_up_after(level, puzzle, rounds)
-    expect writes == workload.first_writes(level, puzzle, writes.size)
+    (game, writes) = game_given_up_after(machine, puzzle, rounds)
+    expect writes == workload.first_writes(machine, puzzle, writes.size)
     expect game.opponents.map(opponent => opponent.drive.writes) == [alone.greedy, alone.sorter]
     player_scores.add(game.drive.writes)
   }
@@ -166,7 +166,7 @@ pub fn finished_game(player: Int, greedy: Int, sorter: Int) -> Game {
 // A game whose writes are the words of a script. "x-ab" is a write of x that comes with deletes of
 // a and b, and `name` gives each letter's file. Any words before a bar are history from before the
 // game began.
-pub fn scripted_game(level: Level, script: Str, name: fn(Char) -> Text) -> Game {
+pub fn scripted_game(machine: Machine, script: Str, name: fn(Char) -> Text) -> Game {
   writes = script.replace("|", "").words().map(word => {
     files = word.replace("-", "").char_list().map(name)
     Write { file: files[0], deletes: files[1..] }
@@ -178,7 +178,11 @@ pub fn scripted_game(level: Level, script: Str, name: fn(Char) -> Text) -> Game 
     history.record(write)
   }
 
-  Game { ..Game.new(level, 1), workload: workload.scripted(level, writes[first + 1..]), history }
+  Game {
+    ..Game.new(machine, 1),
+    workload: workload.scripted(machine, writes[first + 1..]),
+    history,
+  }
 }
 
 fn game_of(script: Str) -> Game { scripted_game(:weather, script, letter => "{letter}") }

@@ -54,14 +54,14 @@ pub type Play {
 
   // Any drive that was out before the latest move is still as it was.
   claim if @before_move is some(earlier) {
-    earlier.level == @game.level
+    earlier.machine == @game.machine
       and earlier.puzzle == @game.puzzle
       and keeps_drives_that_are_out(@game, earlier)
   }
 
   // No key changes the puzzle, or a drive that's out.
   claim every pub method {
-    @game.level == old @game.level
+    @game.machine == old @game.machine
       and @game.puzzle == old @game.puzzle
       and keeps_drives_that_are_out(@game, old @game)
   }

@@ -4,7 +4,7 @@ import extra/tui
 import ./app { App }
 import ./board
 import ./help
-import ./level { Level }
+import ./machine { Machine }
 import ./look { digit_keys, heat_style, muted, run, strong }
 import ./rules/rival { Rival }
 
@@ -58,16 +58,16 @@ fn show_menu(edit app: App) {
     )
     ui.label("Choose a machine for puzzle {app.puzzle}:")
     ui.column(
-      () => for index, level in Level.all {
-        heading = "  {index + 1}  {level.title.pad_end(17)}"
-        ui.styled_text([run(heading, strong), run(level.summary)], wraps: false)
-        if ui.is_pressed(:char(digit_keys[index])) { app.start(level) }
+      () => for index, machine in Machine.all {
+        heading = "  {index + 1}  {machine.title.pad_end(17)}"
+        ui.styled_text([run(heading, strong), run(machine.summary)], wraps: false)
+        if ui.is_pressed(:char(digit_keys[index])) { app.start(machine) }
       }
     )
   })
 
   ui.spacer()
-  ui.label("1-{Level.all.size} play   n next puzzle   ? how to play   q quit", style: muted)
+  ui.label("1-{Machine.all.size} play   n next puzzle   ? how to play   q quit", style: muted)
   if ui.is_pressed(:char('n')) { app.next_puzzle() }
   if ui.is_pressed(:char('q')) { ui.quit() }
 }
@@ -76,12 +76,12 @@ fn show_game(edit app: App) {
   edit play = app.play else panic("a game is under way")
   board.show(edit play)
 
-  level = play.game.level
+  machine = play.game.machine
   if play.game.drive.is_out() {
-    if ui.is_pressed(:char('a')) { app.start(level) }
+    if ui.is_pressed(:char('a')) { app.start(machine) }
     if ui.is_pressed(:char('n')) {
       app.next_puzzle()
-      app.start(level)
+      app.start(machine)
     }
   }
 

@@ -6,10 +6,10 @@ import ./rules/history { Write }
 import ./tests/screen { Screen, Sitting, menu, nearly_full, new_game, opening, screen_after }
 import ./workload
 
-// Starts puzzle 1 of the first level, and fills the drive without erasing.
+// Starts puzzle 1 of the first machine, and fills the drive without erasing.
 const lose_quickly = "1{nearly_full}66"
 
-test "the menu starts the chosen level and puzzle" {
+test "the menu starts the chosen machine and puzzle" {
   expect screen_after(menu, "").contains("4  Observatory")
   expect screen_after(menu, "nn2").contains("Laptop, puzzle 3")
   expect screen_after(menu, "nn2").contains("You     0 written")
@@ -113,7 +113,7 @@ fn history_on(screen: Screen) -> List<Write> {
 
 test "the player is shown every write and delete that the rivals are given" {
   puzzle = each(1, 2, 99_999)
-  var sitting = Sitting.new(new_game(each(Level.all), puzzle)), rng = random.new(puzzle)
+  var sitting = Sitting.new(new_game(each(Machine.all), puzzle)), rng = random.new(puzzle)
   keys = "123456123456123456ee\x1bu"
   var seen = Set<Text>()
   loop {
@@ -127,7 +127,7 @@ test "the player is shown every write and delete that the rivals are given" {
     expect named.words().map(file => copy file) == history.just_deleted()
     if play.game.is_over() {
       // No file's row went untried.
-      expect seen == Set.of(play.game.level.files())
+      expect seen == Set.of(play.game.machine.files())
       return
     }
 
@@ -140,8 +140,8 @@ test "the player is shown every write and delete that the rivals are given" {
 // What the screen should say of a block: its title, and then a line for each page.
 fn block_lines(drive: Drive, id: Int) -> List<Text> {
   block = drive.blocks[id]
-  life = ["♥♥♥", "♥♥", "♥", "worn"][block.wear]
-  var lines: List<Text> = ["{id + 1} {life}"]
+  hearts = ["♥♥♥", "♥♥", "♥", "worn"][block.wear]
+  var lines: List<Text> = ["{id + 1} {hearts}"]
   for page in block.pages {
     lines.push(if page.is_live { page.file } else { "░░░░░░░░" })
   }
@@ -165,9 +165,9 @@ fn single_spaced(line: Text) -> Text { line.words().list().join(" ") }
 
 // The proofs end at Play, so this covers the way there from the keys, and back to the screen.
 test "each key makes its own move and no other, and the screen shows the result" {
-  (level, puzzle) = (each(Level.all), each(3, 4))
-  var sitting = Sitting.new(new_game(level, puzzle)), rng = random.new(puzzle)
-  var twin = Play.new(Game.new(level, puzzle))
+  (machine, puzzle) = (each(Machine.all), each(3, 4))
+  var sitting = Sitting.new(new_game(machine, puzzle)), rng = random.new(puzzle)
+  var twin = Play.new(Game.new(machine, puzzle))
   keys = "123456123456123456eeee\x1b07anuy "
   while not twin.game.drive.is_out() {
     at = rng.below(keys.size)
@@ -211,10 +211,10 @@ fn histories_during(edit sitting: Sitting, keys: Str) -> List<List<Write>> {
 }
 
 test "a gives the same writes and deletes however I play, and n gives the machine's next puzzle" {
-  (key, level) = each(("5", Level.print_shop), ("6", Level.film_studio))
+  (key, machine) = each(("5", Machine.print_shop), ("6", Machine.film_studio))
   var sitting = Sitting.new(menu)
-  first = histories_during(edit sitting, key + played(:by_job, level, 1).keys)
-  second = histories_during(edit sitting, "a" + played(:careful, level, 1).keys)
+  first = histories_during(edit sitting, key + played(:by_job, machine, 1).keys)
+  second = histories_during(edit sitting, "a" + played(:careful, machine, 1).keys)
   expect 60 < second.size < first.size and second == first[..second.size]
   expect second.any(history => not history[27].deletes.is_empty())
 

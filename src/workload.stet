@@ -1,11 +1,11 @@
 // The source of the writes. It's the only thing that knows the future.
 import random
-import ./level { Batch, Job, Level, Schedule }
+import ./machine { Batch, Job, Machine, Schedule }
 import ./rules/history { History, Write, window }
 
 pub const last_puzzle = 99_999
 
-// The same level and puzzle number always give the same writes.
+// The same machine and puzzle number always give the same writes.
 pub type Puzzle = Int where 1 <= it <= last_puzzle
 
 // The files that are written only once all fall due within this many ticks of the start.
@@ -71,11 +71,11 @@ pub type Workload {
 }
 
 // Returns a workload that has been running for a while, so that even the first write has a history.
-pub fn start(level: Level, puzzle: Puzzle) -> (Workload, History) {
+pub fn start(machine: Machine, puzzle: Puzzle) -> (Workload, History) {
   claim result.1.writes.size == window
 
-  var workload = Workload { rng: random.stream(puzzle, Int(level)), timers: [] }
-  for job in level.jobs() {
+  var workload = Workload { rng: random.stream(puzzle, Int(machine)), timers: [] }
+  for job in machine.jobs() {
     var timer = Timer { job }
     if not waits_for_game(job.schedule) { timer.begin(0, edit workload.rng) }
     workload.timers.push(timer)
@@ -99,10 +99,10 @@ pub fn Workload.next(edit self) -> Write {
 
 fn Workload.run_next_job(edit self) {
   first = @timers.find_min_by(timer => timer.next_run(@writes) else Int.max_value())
-    else panic("every level has jobs")
+    else panic("every machine has jobs")
 
   edit timer = @timers[first]
-  @now = max(@now, timer.due else panic("every level has a job that always runs"))
+  @now = max(@now, timer.due else panic("every machine has a job that always runs"))
   files = timer.run(@writes, edit @rng)
   timer.restart(@now, edit @rng)
 
@@ -152,23 +152,23 @@ pub spec data Replay {
 }
 
 // Runs a puzzle for `count` writes. It's none only if the workload would panic.
-pub spec fn replay(level: Level, puzzle: Puzzle, count: Int) -> Replay? {
+pub spec fn replay(machine: Machine, puzzle: Puzzle, count: Int) -> Replay? {
   claim if result is some(run) {
     run.opening.size == window and run.writes.size == max(count, 0)
   }
 
   if count <= 0 {
-    (rest, history) = try replay_start(level, puzzle)
+    (rest, history) = try replay_start(machine, puzzle)
     return Replay { opening: history.writes, writes: [], rest }
   }
 
-  earlier = try replay(level, puzzle, count - 1)
+  earlier = try replay(machine, puzzle, count - 1)
   (write, rest) = try replay_next(earlier.rest)
   Replay { ..earlier, writes: earlier.writes + [write], rest }
 }
 
 // A recursive spec can only call code whose result is optional, and that edits no argument.
-fn replay_start(level: Level, puzzle: Puzzle) -> (Workload, History)? { start(level, puzzle) }
+fn replay_start(machine: Machine, puzzle: Puzzle) -> (Workload, History)? { start(machine, puzzle) }
 
 fn replay_next(take workload: Workload) -> (Write, Workload)? {
   write = workload.next()

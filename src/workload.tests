@@ -1,21 +1,21 @@
 import codec
 import sha256 { Sha256 }
 
-pub fn first_writes(level: Level, puzzle: Puzzle, count: Size) -> List<Text> {
-  var workload = start(level, puzzle).0
+pub fn first_writes(machine: Machine, puzzle: Puzzle, count: Size) -> List<Text> {
+  var workload = start(machine, puzzle).0
   List.filled_by(count, _ => workload.next().file)
 }
 
 test "a puzzle number decides the writes" {
-  level = each(Level.all)
-  expect first_writes(level, 7, 100) == first_writes(level, 7, 100)
-  expect first_writes(level, 7, 100) != first_writes(level, 8, 100)
+  machine = each(Machine.all)
+  expect first_writes(machine, 7, 100) == first_writes(machine, 7, 100)
+  expect first_writes(machine, 7, 100) != first_writes(machine, 8, 100)
 }
 
-test "every file gets written, and the keepsakes only once" (level: Level, puzzle: Puzzle) {
-  writes = first_writes(level, puzzle, 200)
-  expect Set.of(writes) == Set.of(level.files())
-  for job in level.jobs() {
+test "every file gets written, and the keepsakes only once" (machine: Machine, puzzle: Puzzle) {
+  writes = first_writes(machine, puzzle, 200)
+  expect Set.of(writes) == Set.of(machine.files())
+  for job in machine.jobs() {
     count = writes.count(file => file == job.files[0])
     expect (count == 1) == (job.schedule is :once)
   }
@@ -40,39 +40,39 @@ fn has_three_running(writes: [Text]) -> Bool {
   writes.chunks_by(file => copy file).any(run => run.size >= 3)
 }
 
-test "no file is written three times running" (level: Level, puzzle: Puzzle) {
-  expect not has_three_running(first_writes(level, puzzle, 100))
+test "no file is written three times running" (machine: Machine, puzzle: Puzzle) {
+  expect not has_three_running(first_writes(machine, puzzle, 100))
 }
 
 test "Print shop's shortest job is never idle for long enough to leave the log alone" {
   expect not has_three_running(first_writes(:print_shop, 760, 100))
 }
 
-// A workload that makes these writes, and then goes on as the level's first puzzle does.
-pub fn scripted(level: Level, writes: [Write]) -> Workload {
-  Workload { ..start(level, 1).0, pending: writes }
+// A workload that makes these writes, and then goes on as the machine's first puzzle does.
+pub fn scripted(machine: Machine, writes: [Write]) -> Workload {
+  Workload { ..start(machine, 1).0, pending: writes }
 }
 
 // The writes of a puzzle, from the start of its opening history.
-fn writes_with_opening(level: Level, puzzle: Puzzle) -> List<Write> {
-  var (workload, history) = start(level, puzzle)
+fn writes_with_opening(machine: Machine, puzzle: Puzzle) -> List<Write> {
+  var (workload, history) = start(machine, puzzle)
   history.writes + List.filled_by(200, _ => workload.next())
 }
 
 // A player can come back to a puzzle by its number, so these hashes should never change.
 test "each machine's puzzles keep their writes and deletes" {
-  (level, recorded) = each(
-    (Level.weather, "1d3ad7551c69b488"),
-    (Level.laptop, "12f915000627257f"),
-    (Level.build, "688f2f1273c21b21"),
-    (Level.observatory, "10a853588eca438d"),
-    (Level.print_shop, "6b8d6806debe3f33"),
-    (Level.film_studio, "b4595fdbe0ca32c4"),
+  (machine, recorded) = each(
+    (Machine.weather, "1d3ad7551c69b488"),
+    (Machine.laptop, "12f915000627257f"),
+    (Machine.build, "688f2f1273c21b21"),
+    (Machine.observatory, "10a853588eca438d"),
+    (Machine.print_shop, "6b8d6806debe3f33"),
+    (Machine.film_studio, "b4595fdbe0ca32c4"),
   )
 
   var hash = Sha256.new()
   for puzzle in List.filled_by(100, index => index + 1) + [last_puzzle] {
-    for write in writes_with_opening(level, puzzle) {
+    for write in writes_with_opening(machine, puzzle) {
       hash.add("{write.file} {write.deletes.join(" ")}\n")
     }
   }
@@ -81,11 +81,11 @@ test "each machine's puzzles keep their writes and deletes" {
 }
 
 test "a batch makes all of its writes in order, and then its files are deleted together" (
-  level: Level,
+  machine: Machine,
   puzzle: Puzzle,
 ) {
-  writes = writes_with_opening(level, puzzle)
-  for job in level.jobs() {
+  writes = writes_with_opening(machine, puzzle)
+  for job in machine.jobs() {
     var written = List<Text>(), rounds = 0
     for write in writes {
       if write.deletes.any(file => job.files.has(file)) {
@@ -104,7 +104,7 @@ test "Print shop's jobs overlap, have different lengths, and are told apart by n
   puzzle: Puzzle,
 ) {
   writes = writes_with_opening(:print_shop, puzzle)
-  jobs = Level.print_shop.files().group_by(file => copy file.cut('.').0)
+  jobs = Machine.print_shop.files().group_by(file => copy file.cut('.').0)
   expect jobs.values().map(files => files.size) == [1, 3, 4, 4, 4]
 
   var rounds = List<Int>()
@@ -123,7 +123,7 @@ test "Film studio's footage far outlives the history, and is replaced by write 7
   puzzle: Puzzle,
 ) {
   writes = writes_with_opening(:film_studio, puzzle)[window..]
-  footage = Level.film_studio.files().filter(file => file[..4] is "dawn" | "city")
+  footage = Machine.film_studio.files().filter(file => file[..4] is "dawn" | "city")
   expect footage.size == 8
   for file in footage {
     shot = writes.find_where(write => write.file == file) else panic("{file} isn't written")

@@ -171,7 +171,7 @@ pub spec fn Drive.can_win_back(self) -> Bool {
   any id: BlockId { @can_erase(id) and @survivors(id) < @blocks[id].pages.size }
 }
 
-// No block that has life left has room for its survivors. From here on, `erase` claims to refuse
+// No block that has a heart left has room for its survivors. From here on, `erase` claims to refuse
 // every erase, and `write` claims not to change that. Only a delete can.
 pub spec fn Drive.is_past_erasing(self) -> Bool {
   every id: BlockId {

@@ -14,7 +14,7 @@ fn history_of(letters: Str) -> History {
   history
 }
 
-test "a forecast counts down from the average gap" {
+test "a forecast counts down from the average life" {
   expect history_of("a..a....a").forecast("a") == Forecast { beat: 4, due_in: 4 }
   expect history_of("a..a....a...").forecast("a") == Forecast { beat: 4, due_in: 1 }
   expect history_of("aa").forecast("a") == Forecast { beat: 1, due_in: 1 }
@@ -31,14 +31,14 @@ test "a file is cold unless it shows a rhythm" {
   expect history.heat("c") == :cold and history.heat("unseen") == :cold
 }
 
-test "a file is hot up to a gap of 6 writes, and warm from 7" {
-  for gap in 1..=27 {
-    heat = history_of("a" + ".".repeat(gap - 1) + "a").heat("a")
-    expect heat == if gap <= 6 { Heat.hot } else { :warm }
+test "a file is hot up to a life of 6 writes, and warm from 7" {
+  for life in 1..=27 {
+    heat = history_of("a" + ".".repeat(life - 1) + "a").heat("a")
+    expect heat == if life <= 6 { Heat.hot } else { :warm }
   }
 }
 
-test "uneven gaps are averaged to the nearest write, and a half rounds up" {
+test "uneven lives are averaged to the nearest write, and a half rounds up" {
   expect history_of("a.....a.....a......a").heat("a") == :hot  // 6, 6 and 7
   expect history_of("a.....a......a").heat("a") == :warm       // 6 and 7
 }
@@ -73,13 +73,13 @@ test "missed beats count from the last write, and not from a delete" {
   expect history_of("a..A...").forecast("a") is none
 }
 
-test "with no deletes, the beat is the average gap between writes" (marks: [Bool; window]) {
+test "with no deletes, the beat is the average distance between writes" (marks: [Bool; window]) {
   history = history_of(marks.map(is_written => if is_written { "a" } else { "." }).join(""))
   columns = List.filled_by(window, at => at).filter(at => marks[at])
   if columns.size < 2 {
     expect history.average_life("a") is none
   } else {
-    gap = F64(columns[columns.size - 1] - columns[0]) / F64(columns.size - 1)
-    expect history.average_life("a") == gap.round().to_int()
+    life = F64(columns[columns.size - 1] - columns[0]) / F64(columns.size - 1)
+    expect history.average_life("a") == life.round().to_int()
   }
 }

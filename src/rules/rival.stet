@@ -1,5 +1,5 @@
 // The automatic players. They decide from their own drive and the history, and nothing else:
-// package.stet keeps this folder from importing the levels or the workload.
+// package.stet keeps this folder from importing the machines or the workload.
 pub module
 
 import ./drive {
@@ -83,7 +83,7 @@ fn Rival.block_to_erase(self, drive: Drive, history: History) -> BlockId? {
 }
 
 // If a block has just worn out, moves a whole block of cold files into it. That frees a block with
-// life left. Sorter does it only for its first worn-out block, so that it can be beaten.
+// hearts left. Sorter does it only for its first worn-out block, so that it can be beaten.
 fn park_cold_files(edit drive: Drive, erased: BlockId, history: History) {
   proved require drive.blocks[erased].pages.is_empty()
 

@@ -1,5 +1,5 @@
 // The ways in which the tests play. Each goes by the player's drive and the history, which are both
-// on the screen. Being in this folder, none can look at a level or a workload.
+// on the screen. Being in this folder, none can look at a machine or a workload.
 import ./drive { Block, BlockId, Drive, block_count, block_ids }
 import ./history { History }
 import ./rival { copy_turn }

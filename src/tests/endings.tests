@@ -1,7 +1,7 @@
 // How a game ends on the screen: why the player is out, the rivals playing on, and the verdict.
 import extra/tui { Color, Run, Style }
 import ../game
-import ../level { Level }
+import ../machine { Machine }
 import ../play { Played, played }
 import ../rules/strategy { Strategy }
 import ../workload { Puzzle }
@@ -41,8 +41,8 @@ test "a tie isn't a win" {
 }
 
 // The two lines that end the game of these keys, once all three drives have these scores.
-fn ending_of(level: Level, puzzle: Puzzle, keys: Str, scores: (Int, Int, Int)) -> (Text, Text) {
-  ending = screen_after(new_game(level, puzzle), keys, seconds: 1)
+fn ending_of(machine: Machine, puzzle: Puzzle, keys: Str, scores: (Int, Int, Int)) -> (Text, Text) {
+  ending = screen_after(new_game(machine, puzzle), keys, seconds: 1)
   expect ending.score_of("You").starts_with("You    {scores.0} written")
   expect ending.score_of("Greedy").starts_with("Greedy {scores.1} written")
   expect ending.score_of("Sorter").starts_with("Sorter {scores.2} written")
@@ -55,10 +55,10 @@ test "a perfect game that's tied is told that no drive can do better" {
     + "35663366111e4e522122e64444e25555662626e11e4e5111444e642552556666"
   studio = "11112232243343555e3566663e633e534455565e333e533555e45444466e444e3e56"
     + "3e1e24343e613551e4155412424226e16e2661111e62e1222111166664e22222"
-  (level, puzzle, keys, greedy) =
-    each((Level.print_shop, 134, shop, 84), (Level.film_studio, 1442, studio, 77))
+  (machine, puzzle, keys, greedy) =
+    each((Machine.print_shop, 134, shop, 84), (Machine.film_studio, 1442, studio, 77))
 
-  (cause, told) = ending_of(level, puzzle, keys, scores: (96, greedy, 96))
+  (cause, told) = ending_of(machine, puzzle, keys, scores: (96, greedy, 96))
   expect cause == "Your drive died after 96 writes: every block is full and worn out."
   expect told == "You outlasted Greedy. You tied with Sorter, and no drive can do better."
 }
@@ -120,35 +120,35 @@ test "in every order of finishing, the verdict names all who came first, and onl
     == [Run { text: line.pad_end(78), style: Style { color, bold: true } }]
 }
 
-fn ending_after(strategy: Strategy, level: Level, puzzle: Puzzle) -> Screen {
-  screen_after(new_game(level, puzzle), played(strategy, level, puzzle).keys, seconds: 3)
+fn ending_after(strategy: Strategy, machine: Machine, puzzle: Puzzle) -> Screen {
+  screen_after(new_game(machine, puzzle), played(strategy, machine, puzzle).keys, seconds: 3)
 }
 
 // The player can make every move that a rival makes, and it gets them the same score.
 test "with no deletes, copying Greedy loses, copying Sorter ties, and careful play wins" {
-  (level, greedy, sorter, careful) = each(
-    (Level.weather, 59, 72, 80),
-    (Level.laptop, 67, 84, 88),
-    (Level.build, 66, 78, 86),
-    (Level.observatory, 55, 66, 69),
+  (machine, greedy, sorter, careful) = each(
+    (Machine.weather, 59, 72, 80),
+    (Machine.laptop, 67, 84, 88),
+    (Machine.build, 66, 78, 86),
+    (Machine.observatory, 55, 66, 69),
   )
 
-  loss = ending_after(:as_greedy, level, puzzle: 2)
+  loss = ending_after(:as_greedy, machine, puzzle: 2)
   expect loss.contains("\nYou    {greedy} written")
   expect loss.message() == "Sorter wins, {sorter - greedy} writes ahead of you."
 
-  tie = ending_after(:as_sorter, level, puzzle: 2)
+  tie = ending_after(:as_sorter, machine, puzzle: 2)
   expect tie.contains("\nYou    {sorter} written")
   expect tie.message() == "You outlasted Greedy. You tied with Sorter, so one more write would win."
 
-  win = ending_after(:careful, level, puzzle: 2)
+  win = ending_after(:careful, machine, puzzle: 2)
   expect win.contains("\nYou    {careful} written")
   expect win.message() == "You win! You outlasted both rivals, by {careful - sorter} writes."
 }
 
 test "grouping by job wins a game on each machine with deletes, through the real keys" {
-  (key, level) = each(("5", Level.print_shop), ("6", Level.film_studio))
-  Played { game, keys } = played(:by_job, level, 2)
+  (key, machine) = each(("5", Machine.print_shop), ("6", Machine.film_studio))
+  Played { game, keys } = played(:by_job, machine, 2)
   screen = screen_after(menu, "n{key}{keys}")
   expect screen.contains("You    {game.drive.writes} written") and screen.contains("You win!")
 }

@@ -3,7 +3,7 @@ import extra/term_ui as ui
 import extra/tui { Run, Style }
 import ../app { App }
 import ../game { Game }
-import ../level { Level }
+import ../machine { Machine }
 import ../play { Play }
 import ../view
 import ../workload { Puzzle }
@@ -19,13 +19,13 @@ pub const weather = new_game(:weather, 1)
 
 pub fn playing(take game: Game) -> App { App { puzzle: game.puzzle, play: Play.new(game) } }
 
-pub fn new_game(level: Level, puzzle: Puzzle) -> App { playing(Game.new(level, puzzle)) }
+pub fn new_game(machine: Machine, puzzle: Puzzle) -> App { playing(Game.new(machine, puzzle)) }
 
 // A game whose writes are a script for `game.scripted_game`. The letters from a on stand for the
-// level's files in order, x for its last, and a dot for one that has no row.
-pub fn scripted(level: Level, script: Str) -> App {
-  files = level.files()
-  playing(game.scripted_game(level, script, letter => match letter {
+// machine's files in order, x for its last, and a dot for one that has no row.
+pub fn scripted(machine: Machine, script: Str) -> App {
+  files = machine.files()
+  playing(game.scripted_game(machine, script, letter => match letter {
     '.' => "other"
     'x' => files[files.size - 1]
     else => files[Int(letter) - Int('a')]

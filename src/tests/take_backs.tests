@@ -1,7 +1,7 @@
 // What u does: first to the state of a game, and then on the screen.
 import random
 import ../game { Game }
-import ../level { Level }
+import ../machine { Machine }
 import ../play { Objection, Play, Step, played, press }
 import ../rules/drive { Drive }
 import ../rules/history { History }
@@ -10,8 +10,8 @@ import ./screen {
   Screen, Sitting, before_last_page, menu, nearly_full, new_game, screen_after, scripted,
 }
 
-fn play_after(keys: Str, level: Level = :print_shop, puzzle: Int = 3) -> Play {
-  var play = Play.new(Game.new(level, puzzle))
+fn play_after(keys: Str, machine: Machine = :print_shop, puzzle: Int = 3) -> Play {
+  var play = Play.new(Game.new(machine, puzzle))
   press(edit play, keys)
   play
 }
@@ -74,9 +74,9 @@ test "the write that put the player out can't be taken back, even once the rival
 }
 
 test "the write that put a rival out can't be taken back, but any other move can" {
-  level = each(Level.print_shop, :film_studio)
-  keys = played(:by_job, level, 2).keys
-  var play = play_after("", level, 2), earlier = play.state(), standing = List<Int>()
+  machine = each(Machine.print_shop, :film_studio)
+  keys = played(:by_job, machine, 2).keys
+  var play = play_after("", machine, 2), earlier = play.state(), standing = List<Int>()
   for key in keys.chars {
     press(edit play, "{key}")
     if play.step is not :placing { continue }
@@ -97,8 +97,8 @@ test "the write that put a rival out can't be taken back, but any other move can
 }
 
 // Splits a game's keys into its moves.
-fn moves_of(keys: Str, level: Level, puzzle: Int) -> List<Text> {
-  var play = play_after("", level, puzzle), moves = List<Text>(), move = ""
+fn moves_of(keys: Str, machine: Machine, puzzle: Int) -> List<Text> {
+  var play = play_after("", machine, puzzle), moves = List<Text>(), move = ""
   for key in keys.chars {
     press(edit play, "{key}")
     move.push_char(key)
@@ -109,12 +109,12 @@ fn moves_of(keys: Str, level: Level, puzzle: Int) -> List<Text> {
 }
 
 test "any move that's taken back and made again leaves the rest of the game as it was" (
-  level: Level,
+  machine: Machine,
   puzzle: workload.Puzzle,
   seed: u32,
 ) {
-  var plain = play_after("", level, puzzle), redone = copy plain, rng = random.new(seed)
-  for move in moves_of(played(:careful, level, puzzle).keys, level, puzzle) {
+  var plain = play_after("", machine, puzzle), redone = copy plain, rng = random.new(seed)
+  for move in moves_of(played(:careful, machine, puzzle).keys, machine, puzzle) {
     press(edit plain, move)
     press(edit redone, move)
     if rng.below(20) == 0 {
@@ -128,11 +128,11 @@ test "any move that's taken back and made again leaves the rest of the game as i
 
 // The model never goes back. It keeps the keys that still count, and plays them from the start.
 test "any keys leave the game that the moves still standing would make" (
-  level: Level,
+  machine: Machine,
   puzzle: workload.Puzzle,
   seed: u32,
 ) {
-  var play = play_after("", level, puzzle), rng = random.new(seed)
+  var play = play_after("", machine, puzzle), rng = random.new(seed)
   var standing = List<Text>(), unfinished = "", has_moved = false, taken_back = 0
   keys = "123456123456eee\x1buu"
   for _ in 0..60 {
@@ -151,7 +151,7 @@ test "any keys leave the game that the moves still standing would make" (
 
     unfinished = if play.step is :placing { "" } else { unfinished + key }
     if key == "u" {
-      replayed = play_after(standing.join(""), level, puzzle).state()
+      replayed = play_after(standing.join(""), machine, puzzle).state()
       expect State { ..play.state(), objection: none } == State { ..replayed, left: 3 - taken_back }
     }
   }

@@ -1,12 +1,12 @@
 // The machines that the drive can be fitted to, and the jobs that write to it in each.
 
-pub table Level | title: Str        | summary: Str {
-  weather       | "Weather station" | "Three busy logs, and a lot that never changes."
-  laptop        | "Laptop"          | "Some files are always saved together."
-  build         | "Build server"    | "Every job keeps a beat of its own."
-  observatory   | "Observatory"     | "The busy files change between day and night."
-  print_shop    | "Print shop"      | "Each job's files are deleted together."
-  film_studio   | "Film studio"     | "Previews come and go, and so does footage."
+pub table Machine | title: Str        | summary: Str {
+  weather         | "Weather station" | "Three busy logs, and a lot that never changes."
+  laptop          | "Laptop"          | "Some files are always saved together."
+  build           | "Build server"    | "Every job keeps a beat of its own."
+  observatory     | "Observatory"     | "The busy files change between day and night."
+  print_shop      | "Print shop"      | "Each job's files are deleted together."
+  film_studio     | "Film studio"     | "Previews come and go, and so does footage."
 }
 
 // When a job runs. A period is the usual number of ticks from one run to the next.
@@ -43,8 +43,8 @@ fn job(schedule: Schedule, names: Str) -> Job {
 // It's written in the first few turns, and replaced before a well-played game ends.
 const footage: Schedule = :batch(Batch { pace: 1, hold: 45, pause: 3, waits_for_game: true })
 
-fn routine_jobs(level: Level) -> List<Job> {
-  match level {
+fn routine_jobs(machine: Machine) -> List<Job> {
+  match machine {
     :weather => [
       job(:always(3), "wind.log"),
       job(:always(4), "temp.log"),
@@ -91,7 +91,7 @@ fn routine_jobs(level: Level) -> List<Job> {
 
 // The files that are written once each, at separate times. Where there are any, they fill at least
 // two blocks, which leaves a player room to do better than Sorter, who only parks one block.
-table keepsakes(level: Level) -> Str {
+table keepsakes(machine: Machine) -> Str {
   :weather     => "boot.img site.map logo.png help.txt cert.pem 98.zip 99.zip ui.ttf mast.cfg gps.db"
   :laptop      => "cat.jpg dog.jpg song.mp3 film.mkv tax.pdf cv.doc game.exe map.svg"
   :build       => "cc.exe make.exe libc.a stdio.h LICENSE v1.tar v2.tar key.pem"
@@ -100,10 +100,10 @@ table keepsakes(level: Level) -> Str {
   :film_studio => ""
 }
 
-pub fn Level.jobs(self) -> List<Job> {
+pub fn Machine.jobs(self) -> List<Job> {
   routine_jobs(self) + keepsakes(self).words().map(name => job(:once, name))
 }
 
-pub fn Level.files(self) -> List<Text> { @jobs().flat_map(job => job.distinct_files()) }
+pub fn Machine.files(self) -> List<Text> { @jobs().flat_map(job => job.distinct_files()) }
 
-pub fn Level.has_deletes(self) -> Bool { @jobs().any(job => job.schedule is :batch(_)) }
+pub fn Machine.has_deletes(self) -> Bool { @jobs().any(job => job.schedule is :batch(_)) }
