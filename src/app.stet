@@ -20,7 +20,7 @@ pub fn App.next_puzzle(edit self) { @puzzle = @puzzle % last_puzzle + 1 }
 
 // Goes back to the menu, but asks first if that would throw away a game.
 pub fn App.ask_to_leave(edit self) {
-  if @play is some(play) and play.game.drive.writes > 0 and not play.game.drive.is_out() {
+  if @play is some(play) and play.game.drive.score > 0 and not play.game.drive.is_out() {
     @dialog = :leaving
   } else {
     @leave()

@@ -101,7 +101,7 @@ fn border_style(play: Play, shown: Drive, id: BlockId) -> Style {
 fn show_question(play: Play) {
   history = play.game.history
   file = play.file_in_hand()
-  heading = if play.step is :moving(_, _) { "Move" } else { "Write {play.game.drive.writes + 1}" }
+  heading = if play.step is :moving(_, _) { "Move" } else { "Write {play.game.drive.score + 1}" }
   rhythm = if history.forecast(file) is some(forecast) {
     wording = if play.game.machine.has_deletes() { "lives about" } else { "about every" }
     "{history.heat(file)}, {wording} {forecast.beat.with_noun("write", "writes")}"
@@ -143,7 +143,7 @@ fn show_ending(game: Game) {
     "it had no room to use its last {unused.with_noun("erase", "erases")}"
   }
 
-  ui.label("Your drive died after {game.drive.writes} writes: {cause}.")
+  ui.label("Your drive died after {game.drive.score} writes: {cause}.")
   outcome = game.outcome() else return ui.label("The writes go on without you.", style: muted)
   color: Color = if outcome is :won(_) { :green } else { :yellow }
   ui.label(verdict(game, outcome), style: Style { color, bold: true })
@@ -152,9 +152,9 @@ fn show_ending(game: Game) {
 fn verdict(game: Game, outcome: Outcome) -> Text {
   // Only a tie for first says what more could be done, and it goes by the limit on any drive.
   claim result.ends_with(", so one more write would win.")
-    == (outcome is :tied(_, 0) and game.drive.writes < 96)
+    == (outcome is :tied(_, 0) and game.drive.score < 96)
   claim result.ends_with(", and no drive can do better.")
-    == (outcome is :tied(_, 0) and game.drive.writes == 96)
+    == (outcome is :tied(_, 0) and game.drive.score == 96)
 
   proof takes_at_most_96_writes(game.drive)  // So a score that isn't 96 is below it.
   beaten = game.outlasted().map(rival => "You outlasted {rival.title}. ").join("")
@@ -162,7 +162,7 @@ fn verdict(game: Game, outcome: Outcome) -> Text {
     :won(margin) => "You win! You outlasted both rivals, by {margin.with_noun("write", "writes")}."
     :lost(winner, margin) =>
       "{beaten}{winner.title} wins, {margin.with_noun("write", "writes")} ahead of you."
-    :tied(leaders, 0) if game.drive.writes == max_writes =>
+    :tied(leaders, 0) if game.drive.score == max_writes =>
       "{beaten}You tied with {titles(leaders)}, and no drive can do better."
     :tied(leaders, 0) => "{beaten}You tied with {titles(leaders)}, so one more write would win."
     :tied(leaders, margin) =>
@@ -209,7 +209,7 @@ fn show_history(game: Game, in_hand: Str) {
 // One row for a player: the score, and the drive in miniature, with each block's erases left.
 fn show_score(name: Str, drive: Drive, history: History) {
   var runs: List<Run> = [
-    run("{name.pad_end(7)}{"{drive.writes}".pad_start(2)} written", strong),
+    run("{name.pad_end(7)}{"{drive.score}".pad_start(2)} written", strong),
     run(" {"{drive.moves}".pad_start(2)} moved ", muted),
   ]
 

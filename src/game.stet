@@ -36,8 +36,8 @@ pub type Game {
     and every at, opponent in @opponents { opponent.rival == Rival.all[at] }
 
   // Nobody who's still playing has skipped a write, or taken an extra one.
-  claim @drive.is_out() or @drive.writes == @rounds
-  claim every opponent in @opponents { opponent.drive.is_out() or opponent.drive.writes == @rounds }
+  claim @drive.is_out() or @drive.score == @rounds
+  claim every opponent in @opponents { opponent.drive.is_out() or opponent.drive.score == @rounds }
 
   claim has_its_files(@drive, @machine, @puzzle)
   claim every opponent in @opponents { has_its_files(opponent.drive, @machine, @puzzle) }
@@ -65,7 +65,7 @@ pub type Game {
 // and not since seen deleted, and none of any other. Even if it's out, the last deletes that it saw
 // came with the first write that it hasn't taken.
 spec fn has_its_files(drive: Drive, machine: Machine, puzzle: Puzzle) -> Bool {
-  replay(machine, puzzle, drive.writes + 1) is some(run)
+  replay(machine, puzzle, drive.score + 1) is some(run)
     and every file: Text { drive.copies(file) == Int(is_kept(file, run.writes)) }
 }
 
@@ -93,11 +93,11 @@ pub fn Game.new(machine: Machine, puzzle: Puzzle) -> Game {
   claim every block in result.drive.blocks { block.pages.is_empty() and block.wear == 0 }
   claim every opponent in result.opponents { opponent.drive == result.drive }
 
-  var (writes, history) = workload.start(machine, puzzle)
-  history.record(writes.next())
+  var (workload, history) = workload.start(machine, puzzle)
+  history.record(workload.next())
   drive = Drive.new()
   opponents = Rival.all.map(rival => Opponent { rival, drive })
-  Game { machine, puzzle, workload: writes, history, drive, opponents }
+  Game { machine, puzzle, workload, history, drive, opponents }
 }
 
 // Writes the incoming file to a block of the player's drive, and lets the rivals take their turns.
@@ -208,12 +208,10 @@ pub fn Game.has_gone_out_since(self, earlier: Game) -> Bool {
 // The rivals whose drives took fewer writes than the player's. A tie doesn't count.
 pub fn Game.outlasted(self) -> List<Rival> {
   claim every opponent in @opponents {
-    result.has(opponent.rival) == (opponent.drive.writes < @drive.writes)
+    result.has(opponent.rival) == (opponent.drive.score < @drive.score)
   }
 
-  @opponents
-    .filter(opponent => opponent.drive.writes < @drive.writes)
-    .map(opponent => opponent.rival)
+  @opponents.filter(opponent => opponent.drive.score < @drive.score).map(opponent => opponent.rival)
 }
 
 // Returns none while any drive can still take a write.
@@ -222,39 +220,39 @@ pub fn Game.outcome(self) -> Outcome? {
   claim (result is not none) == @is_over()
   claim if result is some(outcome) {
     match outcome {
-      :won(margin) => margin > 0 and any rival: Rival { @is_best(rival, @drive.writes - margin) }
-      :lost(winner, margin) => margin > 0 and @is_best(winner, @drive.writes + margin)
-      :tied(leaders, margin) => margin >= 0 and not leaders.is_empty() and every rival: Rival {
-        leaders.has(rival) == @is_best(rival, @drive.writes + margin)
-      }
+      :won(margin) => margin > 0 and any rival: Rival { @is_best(rival, @drive.score - margin) }
+      :lost(winner, margin) => margin > 0 and @is_best(winner, @drive.score + margin)
+      :tied(leaders, margin) => margin >= 0
+        and not leaders.is_empty()
+        and every rival: Rival { leaders.has(rival) == @is_best(rival, @drive.score + margin) }
     }
   }
 
   // The player wins by taking more writes than every rival, and in no other way.
   claim (result is some(:won(_)))
-    == (@is_over() and every opponent in @opponents { opponent.drive.writes < @drive.writes })
+    == (@is_over() and every opponent in @opponents { opponent.drive.score < @drive.score })
 
   // So does a rival, by taking more than the player and the other rival.
   claim every opponent in @opponents {
     (result is some(:lost(winner, _)) and winner == opponent.rival)
-      == (@is_over() and @drive.writes < opponent.drive.writes and every other in @opponents {
-        other.rival == opponent.rival or other.drive.writes < opponent.drive.writes
+      == (@is_over() and @drive.score < opponent.drive.score and every other in @opponents {
+        other.rival == opponent.rival or other.drive.score < opponent.drive.score
       })
   }
 
   if not @is_over() { return none }
-  best = @opponents.map(opponent => opponent.drive.writes).max() else panic("there are rivals")
-  if @drive.writes > best { return :won(@drive.writes - best) }
+  best = @opponents.map(opponent => opponent.drive.score).max() else panic("there are rivals")
+  if @drive.score > best { return :won(@drive.score - best) }
 
-  margin = best - @drive.writes
+  margin = best - @drive.score
   leaders =
-    @opponents.filter(opponent => opponent.drive.writes == best).map(opponent => opponent.rival)
+    @opponents.filter(opponent => opponent.drive.score == best).map(opponent => opponent.rival)
 
   if margin > 0 and leaders is [winner] { :lost(winner, margin) } else { :tied(leaders, margin) }
 }
 
 // This rival has this score, and no rival has more.
 spec fn Game.is_best(self, rival: Rival, score: Int) -> Bool {
-  (any opponent in @opponents { opponent.rival == rival and opponent.drive.writes == score })
-    and every opponent in @opponents { opponent.drive.writes <= score }
+  (any opponent in @opponents { opponent.rival == rival and opponent.drive.score == score })
+    and every opponent in @opponents { opponent.drive.score <= score }
 }

@@ -19,7 +19,7 @@ test "all three drives get the same writes" (machine: Machine, puzzle: Puzzle) {
   for round in 1..=24 {
     game.place_anywhere()
     for opponent in game.opponents {
-      expect opponent.drive.writes == round and live_files(opponent.drive) == live_files(game.drive)
+      expect opponent.drive.score == round and live_files(opponent.drive) == live_files(game.drive)
     }
   }
 }
@@ -49,18 +49,18 @@ test "the rivals play on after the player is out" {
   expect game.drive.is_out() and not game.is_over()
 
   while not game.is_over() { game.play_on() }
-  expect game.opponents.map(opponent => opponent.drive.writes) == [64, 76]
-  expect game.drive.writes == 24 and game.outlasted().is_empty()
+  expect game.opponents.map(opponent => opponent.drive.score) == [64, 76]
+  expect game.drive.score == 24 and game.outlasted().is_empty()
 }
 
 data Scores { greedy: Int, sorter: Int, careful: Int }
 
 fn scores(machine: Machine, puzzle: Puzzle) -> Scores {
-  var (writes, history) = workload.start(machine, puzzle)
+  var (workload, history) = workload.start(machine, puzzle)
   var greedy = Drive.new(), sorter = Drive.new(), careful = Drive.new()
-  history.record(writes.next())
+  history.record(workload.next())
   while not (greedy.is_out() and sorter.is_out() and careful.is_out()) {
-    next = writes.next()
+    next = workload.next()
     if not greedy.is_out() {
       greedy = Rival.greedy.play(greedy, history).after_deletes(next.deletes)
     }
@@ -77,7 +77,7 @@ fn scores(machine: Machine, puzzle: Puzzle) -> Scores {
     history.record(next)
   }
 
-  Scores { greedy: greedy.writes, sorter: sorter.writes, careful: careful.writes }
+  Scores { greedy: greedy.score, sorter: sorter.score, careful: careful.score }
 }
 
 test "with no deletes, sorting pays, and careful play can beat both rivals" {
@@ -125,8 +125,8 @@ test "the writes and the rivals' scores don't depend on when the player goes out
   for rounds in [0, 30, 100] {
     (game, writes) = game_given_up_after(machine, puzzle, rounds)
     expect writes == workload.first_writes(machine, puzzle, writes.size)
-    expect game.opponents.map(opponent => opponent.drive.writes) == [alone.greedy, alone.sorter]
-    player_scores.add(game.drive.writes)
+    expect game.opponents.map(opponent => opponent.drive.score) == [alone.greedy, alone.sorter]
+    player_scores.add(game.drive.score)
   }
 
   expect player_scores.size > 1
@@ -136,9 +136,9 @@ test "the writes and the rivals' scores don't depend on when the player goes out
 fn drive_out_after(score: Int) -> Drive {
   var drive = Drive.new()
   before_last_filling = score - block_count * pages_per_block
-  while drive.writes < before_last_filling {
+  while drive.score < before_last_filling {
     id = drive.blocks.find_where(block => not block.is_worn_out()) else panic("a heart is left")
-    for _ in 0..min(pages_per_block, before_last_filling - drive.writes) { drive.write("hot", id) }
+    for _ in 0..min(pages_per_block, before_last_filling - drive.score) { drive.write("hot", id) }
     drive.delete(["hot"])
     drive.erase(id, [])
   }
@@ -147,7 +147,7 @@ fn drive_out_after(score: Int) -> Drive {
     for page in 0..pages_per_block { drive.write("cold {id} {page}", id) }
   }
 
-  expect drive.is_out() and drive.writes == score
+  expect drive.is_out() and drive.score == score
   drive
 }
 
@@ -194,7 +194,7 @@ test "deletes reach all three drives as their write arrives, and no sooner" {
   for _ in 0..3 { game.place(0) }
   expect game.drives().all(drive => live_files(drive) == ["a", "b", "c"])
   game.place(0)
-  expect game.drives().all(drive => live_files(drive) == ["d"] and drive.writes == 4)
+  expect game.drives().all(drive => live_files(drive) == ["d"] and drive.score == 4)
 }
 
 test "a file that no drive has can be deleted, and each later write makes one copy" {
@@ -215,7 +215,7 @@ test "the incoming write's deletes can save any of the three drives" {
 
   game.erase(0, [])
   game.place(0)
-  expect game.drives().all(drive => drive.writes == 25)
+  expect game.drives().all(drive => drive.score == 25)
 }
 
 test "a later delete doesn't reach a drive that's out, whoever plays on" {
@@ -231,10 +231,10 @@ test "a later delete doesn't reach a drive that's out, whoever plays on" {
       game.place(0)
     }
 
-    expect game.drives().map(drive => drive.writes) == written
+    expect game.drives().map(drive => drive.score) == written
     for at, drive in game.drives() {
-      expect (drive == earlier[at]) == (drive.writes == 24)
-      expect live_files(drive).has("e") == (drive.writes == 24)
+      expect (drive == earlier[at]) == (drive.score == 24)
+      expect live_files(drive).has("e") == (drive.score == 24)
     }
   }
 }

@@ -152,7 +152,7 @@ fn block_lines(drive: Drive, id: Int) -> List<Text> {
 
 // A player's row, with single spaces: the score, and the drive in miniature.
 fn score_row(name: Str, drive: Drive) -> Text {
-  var row = "{name} {drive.writes} written {drive.moves} moved"
+  var row = "{name} {drive.score} written {drive.moves} moved"
   for block in drive.blocks {
     row.add(" " + block.pages.map(page => if page.is_live { "■" } else { "░" }).join(""))
     row.add("·".repeat(4 - block.pages.size) + ["♥3", "♥2", "♥1", ""][block.wear])

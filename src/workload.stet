@@ -25,8 +25,8 @@ type Timer {
 }
 
 // A job that's off its shift waits, however late that makes it.
-fn Timer.next_run(self, writes: Int) -> Int? {
-  if is_on_shift(@job.schedule, writes) { @due } else { none }
+fn Timer.next_run(self, write_count: Int) -> Int? {
+  if is_on_shift(@job.schedule, write_count) { @due } else { none }
 }
 
 // The usual number of ticks to a job's next run.
@@ -49,11 +49,11 @@ fn Timer.restart(edit self, now: Int, edit rng: random.Rng) {
 }
 
 // Returns the files that this run writes.
-fn Timer.run(edit self, writes: Int, edit rng: random.Rng) -> List<Text> {
+fn Timer.run(edit self, write_count: Int, edit rng: random.Rng) -> List<Text> {
   :batch(Batch { hold, .. }) = @job.schedule else return @job.files
   @written += 1
   if @written == @job.files.size {
-    @deletes_after = writes + rng.between(hold - hold / 8, hold + hold / 8)
+    @deletes_after = write_count + rng.between(hold - hold / 8, hold + hold / 8)
   }
 
   [@job.files[@written - 1]]
@@ -65,7 +65,7 @@ pub type Workload {
   // The writes that the running job has yet to make.
   pending: List<Write> = [],
   // The number of writes so far, which decides whether it's day or night.
-  writes: Int = 0,
+  write_count: Int = 0,
   // The jobs' own time, in ticks. It jumps ahead when nothing is due.
   now: Int = 0,
 }
@@ -93,17 +93,17 @@ pub fn start(machine: Machine, puzzle: Puzzle) -> (Workload, History) {
 
 pub fn Workload.next(edit self) -> Write {
   if @pending.is_empty() { @run_next_job() }
-  @writes += 1
+  @write_count += 1
   @pending.remove(0)
 }
 
 fn Workload.run_next_job(edit self) {
-  first = @timers.find_min_by(timer => timer.next_run(@writes) else Int.max_value())
+  first = @timers.find_min_by(timer => timer.next_run(@write_count) else Int.max_value())
     else panic("every machine has jobs")
 
   edit timer = @timers[first]
   @now = max(@now, timer.due else panic("every machine has a job that always runs"))
-  files = timer.run(@writes, edit @rng)
+  files = timer.run(@write_count, edit @rng)
   timer.restart(@now, edit @rng)
 
   @pending = files.map(file => Write { file })
@@ -116,7 +116,7 @@ fn Workload.run_next_job(edit self) {
 // later write, so that the screen has room to name them all.
 fn Workload.delete_finished_batch(edit self) -> List<Text> {
   edit timer = @timers.first_where(
-    timer => timer.deletes_after is some(writes) and writes <= @writes
+    timer => timer.deletes_after is some(count) and count <= @write_count
   ) else return []
 
   (timer.written, timer.deletes_after) = (0, none)
@@ -132,8 +132,8 @@ fn waits_for_game(schedule: Schedule) -> Bool {
   }
 }
 
-fn is_on_shift(schedule: Schedule, writes: Int) -> Bool {
-  is_day = writes / shift_length % 2 == 0
+fn is_on_shift(schedule: Schedule, write_count: Int) -> Bool {
+  is_day = write_count / shift_length % 2 == 0
   match schedule {
     :once | :always(_) | :batch(_) => true
     :by_day(_) => is_day

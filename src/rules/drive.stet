@@ -67,8 +67,8 @@ fn Block.mark_stale(edit self, file: Str) {
 
 pub type Drive {
   pub readonly blocks: List<Block>,
-  // The number of incoming writes that it has taken, which is its player's score.
-  pub readonly writes: Size = 0,
+  // The number of incoming writes that it has taken.
+  pub readonly score: Size = 0,
   // The number of pages that it has spent on moving files out of the way of an erase.
   pub readonly moves: Size = 0,
 } where blocks.size == block_count
@@ -76,10 +76,10 @@ pub type Drive {
 
   // No page comes back for free: past the pages that it came with, each block's worth that a drive
   // has written has cost a unit of wear.
-  claim @writes + @moves + @total_room() <= pages_per_block * (block_count + @total_wear())
+  claim @score + @moves + @total_room() <= pages_per_block * (block_count + @total_wear())
 
 // So no drive does better than to fill six blocks of four pages, four times each.
-pub proof fn takes_at_most_96_writes(drive: Drive) { claim drive.writes <= 96 }
+pub proof fn takes_at_most_96_writes(drive: Drive) { claim drive.score <= 96 }
 
 // The number of current copies of a file.
 pub spec fn Drive.copies(self, file: Str) -> Int { @blocks.sum(block => block.copies(file)) }
@@ -141,7 +141,7 @@ pub spec fn has_moved(now: Drive, earlier: Drive, from: BlockId, destinations: [
 pub spec fn is_erased(now: Drive, earlier: Drive, id: BlockId, destinations: [BlockId]) -> Bool {
   has_same_files(now, earlier)
     and has_moved(now, earlier, id, destinations)
-    and now.writes == earlier.writes
+    and now.score == earlier.score
     and now.blocks[id].pages.is_empty()
     and every other: BlockId {
       now.blocks[other].wear == earlier.blocks[other].wear + Int(other == id)
@@ -153,7 +153,7 @@ pub spec fn is_erased(now: Drive, earlier: Drive, id: BlockId, destinations: [Bl
 // nothing is worn or scored.
 pub spec fn has_deleted(now: Drive, earlier: Drive, files: [Text]) -> Bool {
   has_same_wear(now, earlier)
-    and now.writes == earlier.writes
+    and now.score == earlier.score
     and now.moves == earlier.moves
     and (every id: BlockId { now.room(id) == earlier.room(id) })
     and every id: BlockId, file: Text {
@@ -207,7 +207,7 @@ pub fn Drive.write(edit self, file: Str, to: BlockId) {
     @blocks[to].pages.last() == some(Page { file, is_live: true })
   }
 
-  claim if succeeds { @copies(file) == 1 and @writes == old @writes + 1 }
+  claim if succeeds { @copies(file) == 1 and @score == old @score + 1 }
   claim every other: Text { other == file or @copies(other) == old @copies(other) }
   claim every id: BlockId, other: Text {
     other == file or @blocks[id].copies(other) == old @blocks[id].copies(other)
@@ -231,7 +231,7 @@ pub fn Drive.write(edit self, file: Str, to: BlockId) {
     @survivors(id) + @room(id) >= old @survivors(id) + old @room(id) - 1
   }
 
-  @writes += 1
+  @score += 1
 }
 
 // Returns the drive as it would be after a write.
@@ -264,7 +264,7 @@ fn Drive.store(edit self, file: Str, to: BlockId) {
     }
   }
 
-  claim has_same_wear(self, old self) and @writes == old @writes
+  claim has_same_wear(self, old self) and @score == old @score
   claim if succeeds {
     every id: BlockId {
       @room(id) == old @room(id) - Int(id == to)
@@ -320,7 +320,7 @@ pub fn Drive.erase_refusal(self, id: BlockId) -> Refusal? {
 pub fn Drive.after_moves(self, from: BlockId, destinations: [BlockId]) -> Drive {
   claim if succeeds { has_same_files(result, self) and has_same_wear(result, self) }
   claim if succeeds {
-    result.writes == @writes and result.moves == @moves + destinations.size
+    result.score == @score and result.moves == @moves + destinations.size
   }
 
   claim succeeds == @can_move(from, destinations)
@@ -352,7 +352,7 @@ pub fn Drive.after_moves(self, from: BlockId, destinations: [BlockId]) -> Drive 
 
 fn Drive.move_survivor(edit self, from: BlockId, to: BlockId) {
   claim succeeds == (to != from and old @survivors(from) > 0 and old @room(to) > 0)
-  claim has_same_files(self, old self) and has_same_wear(self, old self) and @writes == old @writes
+  claim has_same_files(self, old self) and has_same_wear(self, old self) and @score == old @score
   claim if succeeds {
     @moves == old @moves + 1 and @survivors(from) == old @survivors(from) - 1
   }
@@ -383,7 +383,7 @@ fn Drive.move_survivor(edit self, from: BlockId, to: BlockId) {
 pub fn Drive.erase(edit self, id: BlockId, destinations: [BlockId]) {
   claim succeeds == (old self).can_erase_with(id, destinations)
   claim if succeeds { is_erased(self, old self, id, destinations) }
-  claim has_same_files(self, old self) and @writes == old @writes
+  claim has_same_files(self, old self) and @score == old @score
   claim if (old self).is_out() or old @is_past_erasing() { fails }
   claim if fails { self == old self }
   claim if succeeds {

@@ -15,14 +15,14 @@ test "rewriting a file leaves its old copy stale" {
   drive.write("b", 0)
   drive.write("a", 2)
   drive.write("b", 0)
-  expect drive.picture() == "(a) (b) b||a|||" and drive.writes == 4
+  expect drive.picture() == "(a) (b) b||a|||" and drive.score == 4
 }
 
 test "a full block refuses a write, even of a file that it holds" {
   var drive = Drive.new()
   for file in ["a", "b", "c", "d"] { drive.write(file, 5) }
   expect drive.write("a", 5) fails :full(5)
-  expect drive.picture() == "|||||a b c d" and drive.writes == 4
+  expect drive.picture() == "|||||a b c d" and drive.score == 4
 }
 
 // Writes each letter as a file, and starts the next block at each bar.
@@ -37,7 +37,7 @@ fn drive_with(letters: Str) -> Drive {
 
 test "a delete leaves a stale page, and frees, wears and scores nothing" {
   drive = drive_with("abcd|e").after_deletes(["a", "c", "e"])
-  expect drive.picture() == "(a) b (c) d|(e)||||" and drive.writes == 5 and drive.moves == 0
+  expect drive.picture() == "(a) b (c) d|(e)||||" and drive.score == 5 and drive.moves == 0
   expect drive.blocks.all(block => block.wear == 0)
 }
 
@@ -59,7 +59,7 @@ test "erasing moves the survivors in order, and adds one unit of wear" {
   drive.erase(0, [1, 3, 1])
   expect drive.picture() == "|d b c||a||"
   expect drive.blocks.map(block => block.wear) == [1, 0, 0, 0, 0, 0]
-  expect drive.moves == 3 and drive.writes == 5
+  expect drive.moves == 3 and drive.score == 5
 }
 
 test "an erase that's refused halfway changes nothing" {

@@ -16,7 +16,7 @@ pub table Rival | title: Str | habit: Str {
 // Returns the rival's drive after it has dealt with the incoming write. A drive that's out stays as
 // it is.
 pub fn Rival.play(self, start: Drive, history: History) -> Drive uses nothing {
-  claim if start.is_out() { result == start } else { result.writes == start.writes + 1 }
+  claim if start.is_out() { result == start } else { result.score == start.score + 1 }
   claim start.is_out() or result.copies(history.incoming()) == 1
   claim every file: Text {
     file == history.incoming() or result.copies(file) == start.copies(file)

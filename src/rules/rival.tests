@@ -24,13 +24,13 @@ test "Sorter keeps a hot file away from cold ones" {
 
 test "a rival that never has to move a page gets every page that the drive has in it" {
   drive = drive_after(each(Rival.all), "", "h".repeat(100))
-  expect drive.writes == 6 * 4 * 4 and drive.moves == 0 and drive.is_out()
+  expect drive.score == 6 * 4 * 4 and drive.moves == 0 and drive.is_out()
 }
 
 test "a rival finds a legal move for any writes" (rival: Rival, letters: List<u8>, variety: u8) {
   names = letters.map(letter => "{Char('a' + letter % (1 + variety % 26))}").join("")
   drive = drive_after(rival, "", names.repeat(10).first_bytes(100))
-  expect drive.is_out() or drive.writes == min(10 * letters.size, 100)
+  expect drive.is_out() or drive.score == min(10 * letters.size, 100)
 }
 
 // Takes a turn as this rival would, but parks cold files in the first `parks` blocks that wear out.

@@ -150,5 +150,5 @@ test "grouping by job wins a game on each machine with deletes, through the real
   (key, machine) = each(("5", Machine.print_shop), ("6", Machine.film_studio))
   Played { game, keys } = played(:by_job, machine, 2)
   screen = screen_after(menu, "n{key}{keys}")
-  expect screen.contains("You    {game.drive.writes} written") and screen.contains("You win!")
+  expect screen.contains("You    {game.drive.score} written") and screen.contains("You win!")
 }

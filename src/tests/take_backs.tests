@@ -93,7 +93,7 @@ test "the write that put a rival out can't be taken back, but any other move can
     earlier = play.state()
   }
 
-  expect standing == play.state().drives.map(drive => drive.writes).sorted()
+  expect standing == play.state().drives.map(drive => drive.score).sorted()
 }
 
 // Splits a game's keys into its moves.
@@ -285,5 +285,5 @@ test "after three writes are taken back and made again, every screen is as it wo
 
   expected = plain.screens(keys)[3..].map(screen => screen.with_left(0))
   expect redone.screens(keys[3..]) == expected and redone.play().take_backs_left == 0
-  expect redone.play().game.opponents.map(opponent => opponent.drive.writes) == [59, 72]
+  expect redone.play().game.opponents.map(opponent => opponent.drive.score) == [59, 72]
 }
