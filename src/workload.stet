@@ -14,49 +14,59 @@ const settling_time = 24
 // A day lasts this many writes, and so does a night.
 const shift_length = 36
 
-// `due` is none for a job that isn't going to run, or is waiting to delete its files.
-type Timer {
-  job: Job,
-  due: Int? = none,
-  // The number of writes that a batch has made since it last deleted its files.
-  written: Size = 0,
-  // Once it has made them all, how many writes the workload will have made before it deletes them.
-  deletes_after: Int? = none,
-}
+type Timer { job: Job, plan: Plan = :nothing }
 
-// A job that's off its shift waits, however late that makes it.
+// What a job is waiting to do. `due` is the tick at which it runs.
+type Plan = nothing | once(due: Int) | repeat(period: Int, due: Int) | batch(Batch, Stage)
+
+// Where a batch is in its cycle.
+type Stage =
+  // It writes this one of its files next.
+  | writing(index: Size, due: Int)
+  // It has written them all, and deletes them once the workload has made this many writes.
+  | holding(until_count: Int)
+
+// The tick at which a job next writes. One that's off its shift waits, however late that makes it.
 fn Timer.next_run(self, write_count: Int) -> Int? {
-  if is_on_shift(@job.schedule, write_count) { @due } else { none }
+  if not is_on_shift(@job.schedule, write_count) { return none }
+  match @plan {
+    :once(due) | :repeat(_, due) | :batch(_, :writing(_, due)) => due
+    :nothing | :batch(_, :holding(_)) => none
+  }
 }
 
-// The usual number of ticks to a job's next run.
-fn Timer.period(self) -> Int? {
-  match @job.schedule {
-    :once => none
-    :always(ticks) | :by_day(ticks) | :by_night(ticks) => ticks
-    :batch(_) if @deletes_after is not none => none
-    :batch(batch) => if @written == 0 { batch.pause } else { batch.pace }
-  }
+// The files that it writes then.
+fn Timer.next_files(self) -> List<Text> {
+  if @plan is :batch(_, :writing(index, _)) { [@job.files[index]] } else { @job.files }
 }
 
 // A job's first run falls anywhere in its first period.
 fn Timer.begin(edit self, now: Int, edit rng: random.Rng) {
-  @due = now + rng.below(@period() else settling_time)
-}
-
-fn Timer.restart(edit self, now: Int, edit rng: random.Rng) {
-  @due = @period().map(ticks => now + rng.between(ticks - ticks / 4, ticks + ticks / 4))
-}
-
-// Returns the files that this run writes.
-fn Timer.run(edit self, write_count: Int, edit rng: random.Rng) -> List<Text> {
-  :batch(Batch { hold, .. }) = @job.schedule else return @job.files
-  @written += 1
-  if @written == @job.files.size {
-    @deletes_after = write_count + rng.between(hold - hold / 8, hold + hold / 8)
+  @plan = match @job.schedule {
+    :once => :once(now + rng.below(settling_time))
+    :always(period) | :by_day(period) | :by_night(period) =>
+      :repeat(period, now + rng.below(period))
+    :batch(batch) => :batch(batch, :writing(0, now + rng.below(batch.pause)))
   }
+}
 
-  [@job.files[@written - 1]]
+// Plans what comes after the writes or the deletes that the job has just made.
+fn Timer.advance(edit self, now: Int, write_count: Int, edit rng: random.Rng) {
+  @plan = match @plan {
+    :nothing | :once(_) => :nothing
+    :repeat(period, _) => :repeat(period, now + roughly(period, edit rng))
+
+    // A batch writes each of its files in turn, holds them, and pauses before it starts again.
+    :batch(batch, :writing(index, _)) if index + 1 < @job.files.size =>
+      :batch(batch, :writing(index + 1, now + roughly(batch.pace, edit rng)))
+    :batch(batch, :writing(_, _)) =>
+      :batch(batch, :holding(write_count + roughly(batch.hold, edit rng, one_part_in: 8)))
+    :batch(batch, :holding(_)) => :batch(batch, :writing(0, now + roughly(batch.pause, edit rng)))
+  }
+}
+
+fn roughly(usual: Int, edit rng: random.Rng, one_part_in: Int = 4) -> Int {
+  rng.between(usual - usual / one_part_in, usual + usual / one_part_in)
 }
 
 pub type Workload {
@@ -92,35 +102,41 @@ pub fn start(machine: Machine, puzzle: Puzzle) -> (Workload, History) {
 }
 
 pub fn Workload.next(edit self) -> Write {
-  if @pending.is_empty() { @run_next_job() }
+  write = if @pending.is_empty() { @run_next_job() } else { @pending.remove(0) }
   @write_count += 1
-  @pending.remove(0)
+  write
 }
 
-fn Workload.run_next_job(edit self) {
-  first = @timers.find_min_by(timer => timer.next_run(@write_count) else Int.max_value())
+// Returns the job's first write, which is the one that any deletes come with. The rest are pending.
+// Every puzzle depends on the order of the random numbers, so the job has to advance before the
+// batch that's deleted does.
+fn Workload.run_next_job(edit self) -> Write {
+  edit timer = @timers.min_by(timer => timer.next_run(@write_count) else Int.max_value())
     else panic("every machine has jobs")
 
-  edit timer = @timers[first]
-  @now = max(@now, timer.due else panic("every machine has a job that always runs"))
-  files = timer.run(@write_count, edit @rng)
-  timer.restart(@now, edit @rng)
+  due = timer.next_run(@write_count) else panic("every machine has a job that always runs")
+  @now = max(@now, due)
+  files = timer.next_files()
+  timer.advance(@now, @write_count, edit @rng)
 
-  @pending = files.map(file => Write { file })
+  first = files[0]
+  deletes = @delete_finished_batch()
+  if deletes.has(first) {
+    panic("a batch holds its files for a while before it deletes them")
+  }
 
-  // allow(slow-guard): a batch has only a few files.
-  @pending[0] = Write { file: files[0], deletes: @delete_finished_batch() }
+  @pending = files[1..].map(file => Write { file })
+  Write { file: first, deletes }
 }
 
 // Returns the files of a batch that's due to be deleted, if there is one. Any other waits for a
 // later write, so that the screen has room to name them all.
 fn Workload.delete_finished_batch(edit self) -> List<Text> {
   edit timer = @timers.first_where(
-    timer => timer.deletes_after is some(count) and count <= @write_count
+    timer => timer.plan is :batch(_, :holding(count)) and count <= @write_count
   ) else return []
 
-  (timer.written, timer.deletes_after) = (0, none)
-  timer.restart(@now, edit @rng)
+  timer.advance(@now, @write_count, edit @rng)
   timer.job.distinct_files()
 }
 
