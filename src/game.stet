@@ -6,6 +6,7 @@ import ./rules/history { History, Write, window }
 import ./rules/rival { Rival }
 import ./workload { Puzzle, Workload, replay }
 
+// A `Rival` is an automatic player's habits. An opponent is a rival in one game, with its drive.
 pub data Opponent { rival: Rival, drive: Drive }
 
 // How a game ended. A margin is the number of writes between the player and the best rival.
@@ -31,7 +32,7 @@ pub type Game {
     and identical(@workload, run.rest)
     and @history.writes == (run.opening + run.writes).last_items(window)
 
-  // Each rival plays once.
+  // Each rival plays once, and has the same place in every game.
   claim @opponents.size == Rival.all.size
     and every at, opponent in @opponents { opponent.rival == Rival.all[at] }
 
@@ -54,12 +55,15 @@ pub type Game {
       }
   }
 
-  // A drive that's out never changes.
-  claim every method {
-    (@drive == old @drive or not (old @drive).is_out()) and every at, opponent in old @opponents {
-      @opponents[at].drive == opponent.drive or not opponent.drive.is_out()
+  claim every method { keeps_drives_that_are_out(self, old self) }
+
+// A drive that's out never changes.
+pub spec fn keeps_drives_that_are_out(now: Game, earlier: Game) -> Bool {
+  (now.drive == earlier.drive or not earlier.drive.is_out())
+    and every at, opponent in earlier.opponents {
+      now.opponents[at].drive == opponent.drive or not opponent.drive.is_out()
     }
-  }
+}
 
 // The drive has exactly one current copy of each file among the puzzle's writes that it has taken
 // and not since seen deleted, and none of any other. Even if it's out, the last deletes that it saw
@@ -100,9 +104,7 @@ pub fn Game.new(machine: Machine, puzzle: Puzzle) -> Game {
   Game { machine, puzzle, workload, history, drive, opponents }
 }
 
-// Writes the incoming file to a block of the player's drive, and lets the rivals take their turns.
-// Then the next write arrives, with its deletes. A drive may be out in between, but nothing looks
-// at it until they have had the chance to save it.
+// Writes the incoming file to a block of the player's drive, which ends the round.
 pub fn Game.place(edit self, block: BlockId) {
   // The rivals' moves follow from what the player was shown. The workload has no say in them.
   claim if succeeds {
@@ -123,16 +125,7 @@ pub fn Game.place(edit self, block: BlockId) {
   claim has_same_wear(@drive, old @drive)
   claim if fails { identical(self, old self) }
 
-  @drive.write(@history.incoming(), block)
-  next = @workload.next()
-  proof if replay(@machine, @puzzle, @rounds + 1) is some(run) {
-    kept_after_one_more(run.writes, next)
-  }
-
-  @drive.delete(next.deletes)
-  @opponents = after_turns(@opponents, @history, next.deletes)
-  @rounds += 1
-  @history.record(next)
+  @play_round(block)
 }
 
 // Gives the next write to the rivals alone, to see how long they last once the player is out.
@@ -142,11 +135,22 @@ pub fn Game.play_on(edit self) {
   claim have_taken_turns(@opponents, old @opponents, old @history, @history.just_deleted())
   claim @drive == old @drive and @rounds == old @rounds + 1
 
+  @play_round(none) catch _ { panic("only the player's write can be refused") }
+}
+
+// Everyone who's still playing takes the incoming write, and then the next one arrives, with its
+// deletes. A drive may be out in between, but nothing looks at it until they have had the chance to
+// save it. `block` is the player's choice, or none once the player is out.
+fn Game.play_round(edit self, block: BlockId?) {
+  proved require block is not none or @drive.is_out()
+
+  if block is some(to) { @drive.write(@history.incoming(), to) }
   next = @workload.next()
   proof if replay(@machine, @puzzle, @rounds + 1) is some(run) {
     kept_after_one_more(run.writes, next)
   }
 
+  if block is not none { @drive.delete(next.deletes) }
   @opponents = after_turns(@opponents, @history, next.deletes)
   @rounds += 1
   @history.record(next)
@@ -201,9 +205,11 @@ pub fn Game.is_over(self) -> Bool {
 
 // Returns true if any drive is out that was still playing at an earlier point of this game.
 pub fn Game.has_gone_out_since(self, earlier: Game) -> Bool {
-  (@drive.is_out() and not earlier.drive.is_out())
-    or @opponents.any(opponent => opponent.drive.is_out() and not earlier.opponents.has(opponent))
+  has_gone_out(@drive, earlier.drive)
+    or any at, opponent in @opponents { has_gone_out(opponent.drive, earlier.opponents[at].drive) }
 }
+
+fn has_gone_out(now: Drive, earlier: Drive) -> Bool { now.is_out() and not earlier.is_out() }
 
 // The rivals whose drives took fewer writes than the player's. A tie doesn't count.
 pub fn Game.outlasted(self) -> List<Rival> {

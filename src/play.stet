@@ -1,6 +1,6 @@
 // A game in progress, and what each choice of a block or take-back does to it. It knows nothing
 // about the screen.
-import ./game { Game }
+import ./game { Game, keeps_drives_that_are_out }
 import ./rules/drive {
   BlockId, Drive, Refusal, has_same_files, has_same_wear, is_erased, next_survivor_has_a_place,
 }
@@ -78,13 +78,6 @@ pub type Play {
   }
 
   claim every pub method except [take_back] { @take_backs_left == old @take_backs_left }
-
-spec fn keeps_drives_that_are_out(now: Game, earlier: Game) -> Bool {
-  (now.drive == earlier.drive or not earlier.drive.is_out())
-    and every at, opponent in earlier.opponents {
-      now.opponents[at].drive == opponent.drive or not opponent.drive.is_out()
-    }
-}
 
 // Some drive has no move now, and had one earlier.
 spec fn has_put_out(now: Game, earlier: Game) -> Bool {
