@@ -1,7 +1,8 @@
 // The drive and its rules. A file takes one page, and is known by its name.
+// The terms that its claims use are in specs/drive.stet.
 pub module
 
-part proofs/drive
+part specs/drive, proofs/drive
 
 pub const block_count = 6
 pub const pages_per_block = 4
@@ -38,15 +39,6 @@ pub fn Block.first_survivor(self) -> Text? {
   @pages.first_where(page => page.is_live)?.file
 }
 
-pub spec fn Block.copies(self, file: Str) -> Int {
-  @pages.count(page => page.is_live and page.file == file)
-}
-
-// The files that are alive in it, in the order in which an erase moves them.
-pub spec fn Block.live_files(self) -> [Text] {
-  @pages.filter(page => page.is_live).map(page => page.file)
-}
-
 fn Block.mark_stale(edit self, file: Str) {
   claim @live_files() == (old self).live_files().filter(name => name != file)
   claim @pages.size == old @pages.size and @wear == old @wear
@@ -77,107 +69,6 @@ pub type Drive {
   // No page comes back for free: past the pages that it came with, each block's worth that a drive
   // has written has cost a unit of wear.
   claim @score + @moves + @total_room() <= pages_per_block * (block_count + @total_wear())
-
-// So no drive does better than to fill six blocks of four pages, four times each.
-pub proof fn takes_at_most_96_writes(drive: Drive) { claim drive.score <= 96 }
-
-// The number of current copies of a file.
-pub spec fn Drive.copies(self, file: Str) -> Int { @blocks.sum(block => block.copies(file)) }
-
-pub spec fn Drive.total_wear(self) -> Int { @blocks.sum(block => block.wear) }
-
-pub spec fn has_same_files(a: Drive, b: Drive) -> Bool {
-  every file: Text { a.copies(file) == b.copies(file) }
-}
-
-pub spec fn has_same_wear(a: Drive, b: Drive) -> Bool {
-  every id in 0..block_count { a.blocks[id].wear == b.blocks[id].wear }
-}
-
-// The moves that the rules allow. These share no helper with the code, so that a slip in one can't
-// change both.
-
-pub spec fn Drive.room(self, id: BlockId) -> Int { pages_per_block - @blocks[id].pages.size }
-
-pub spec fn Drive.total_room(self) -> Int {
-  @blocks.sum(block => pages_per_block - block.pages.size)
-}
-
-pub spec fn Drive.survivors(self, id: BlockId) -> Int {
-  @blocks[id].pages.count(page => page.is_live)
-}
-
-pub spec fn Drive.can_erase(self, id: BlockId) -> Bool {
-  @blocks[id].wear < max_wear
-    and @blocks[id].pages.size > 0
-    and @survivors(id) <= @total_room() - @room(id)
-}
-
-// The first survivors of a block can go to these other blocks, one to each.
-pub spec fn Drive.can_move(self, from: BlockId, destinations: [BlockId]) -> Bool {
-  destinations.size <= @survivors(from)
-    and destinations.count_of(from) == 0
-    and every to: BlockId { destinations.count_of(to) <= @room(to) }
-}
-
-// The block can be erased, and these are places for all of its survivors.
-pub spec fn Drive.can_erase_with(self, id: BlockId, destinations: [BlockId]) -> Bool {
-  @can_erase(id) and @can_move(id, destinations) and destinations.size == @survivors(id)
-}
-
-// The first survivors of a block are each in their own destination, and no file has left any other
-// block.
-pub spec fn has_moved(now: Drive, earlier: Drive, from: BlockId, destinations: [BlockId]) -> Bool {
-  survivors = earlier.blocks[from].live_files()
-  destinations.size <= survivors.size
-    and (every at, to in destinations { now.blocks[to].copies(survivors[at]) == 1 })
-    and every id: BlockId, file: Text {
-      id == from or now.blocks[id].copies(file) >= earlier.blocks[id].copies(file)
-    }
-}
-
-// What one erase does. The block is empty and has one more unit of wear, the others have the same
-// wear and the pages that they were sent, and every file has as many current copies as it had.
-pub spec fn is_erased(now: Drive, earlier: Drive, id: BlockId, destinations: [BlockId]) -> Bool {
-  has_same_files(now, earlier)
-    and has_moved(now, earlier, id, destinations)
-    and now.score == earlier.score
-    and now.blocks[id].pages.is_empty()
-    and every other: BlockId {
-      now.blocks[other].wear == earlier.blocks[other].wear + Int(other == id)
-        and (other == id or now.room(other) == earlier.room(other) - destinations.count_of(other))
-    }
-}
-
-// What deletes do. These files have no copy, and every other is where it was. No page is freed, and
-// nothing is worn or scored.
-pub spec fn has_deleted(now: Drive, earlier: Drive, files: [Text]) -> Bool {
-  has_same_wear(now, earlier)
-    and now.score == earlier.score
-    and now.moves == earlier.moves
-    and (every id: BlockId { now.room(id) == earlier.room(id) })
-    and every id: BlockId, file: Text {
-      now.blocks[id].copies(file)
-        == if files.has(file) { 0 } else { earlier.blocks[id].copies(file) }
-    }
-}
-
-pub spec fn Drive.has_move(self) -> Bool {
-  any id: BlockId { @room(id) > 0 or @can_erase(id) }
-}
-
-// Some block that has a stale page can be erased.
-pub spec fn Drive.can_win_back(self) -> Bool {
-  any id: BlockId { @can_erase(id) and @survivors(id) < @blocks[id].pages.size }
-}
-
-// No block that has a heart left has room for its survivors. From here on, `erase` claims to refuse
-// every erase, and `write` claims not to change that. Only a delete can.
-pub spec fn Drive.is_past_erasing(self) -> Bool {
-  every id: BlockId {
-    @blocks[id].wear == max_wear or @survivors(id) > @total_room() - @room(id)
-  }
-}
 
 pub type Refusal =
   | full(BlockId)
@@ -304,7 +195,7 @@ pub fn Drive.after_deletes(self, files: [Text]) -> Drive {
   drive
 }
 
-// Says why a block can't be erased, or returns none if it can.
+// Says why a block can't be erased, or returns none if it can. `can_erase` is its spec.
 pub fn Drive.erase_refusal(self, id: BlockId) -> Refusal? {
   claim (result is none) == @can_erase(id)
 
@@ -404,22 +295,6 @@ pub fn Drive.erase(edit self, id: BlockId, destinations: [BlockId]) {
   prove every file: Text { drive.blocks[id].copies(file) == 0 }
   drive.blocks[id] = Block { wear: drive.blocks[id].wear + 1 }
   self = drive
-}
-
-// An erase that's allowed can be finished, wherever its first survivors were sent.
-pub proof fn next_survivor_has_a_place(drive: Drive, from: BlockId, destinations: [BlockId]) {
-  require drive.can_erase(from), drive.can_move(from, destinations)
-  require destinations.size < drive.survivors(from)
-
-  claim any to: BlockId { drive.can_move(from, destinations + [to]) }
-
-  six_blocks(drive, block => pages_per_block - block.pages.size)
-  six_destinations(destinations)
-  prove every to: BlockId {
-    if to != from and destinations.count_of(to) < drive.room(to) {
-      drive.can_move(from, destinations + [to])
-    }
-  }
 }
 
 // A drive is out when it has no free page, and no way to get one. The screen says that it died.

@@ -1,5 +1,24 @@
-// Lemmas that the proofs in drive.stet use.
+// Lemmas about a drive. Other modules cite the pub ones, and the rest are steps for drive.stet.
 part of drive
+
+// No drive does better than to fill six blocks of four pages, four times each.
+pub proof fn takes_at_most_96_writes(drive: Drive) { claim drive.score <= 96 }
+
+// An erase that's allowed can be finished, wherever its first survivors were sent.
+pub proof fn next_survivor_has_a_place(drive: Drive, from: BlockId, destinations: [BlockId]) {
+  require drive.can_erase(from), drive.can_move(from, destinations)
+  require destinations.size < drive.survivors(from)
+
+  claim any to: BlockId { drive.can_move(from, destinations + [to]) }
+
+  six_blocks(drive, block => pages_per_block - block.pages.size)
+  six_destinations(destinations)
+  prove every to: BlockId {
+    if to != from and destinations.count_of(to) < drive.room(to) {
+      drive.can_move(from, destinations + [to])
+    }
+  }
+}
 
 proof fn six_blocks(drive: Drive, f: fn(Block) -> Int) {
   claim drive.blocks.sum(f)
