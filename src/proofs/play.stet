@@ -1,6 +1,25 @@
-// The proof that after a move is taken back and made again, the game goes on as it would have.
-// Only proofs use these. They're functions because a lemma can't call a method that edits.
+// The proofs about Play that aren't about a single call.
 part of play
+
+// A player who isn't out always has a block to choose, if need be after e or Esc. Nobody goes out
+// partway through an erase.
+pub proof fn player_is_never_stuck(play: Play) {
+  claim play.game.drive.is_out() == every block: BlockId {
+    not Play { game: play.game, step: :placing }.allows(block)
+      and not Play { game: play.game, step: :choosing_erase }.allows(block)
+  }
+
+  claim if play.step is :moving(_, _) {
+    not play.game.drive.is_out() and any block: BlockId { play.allows(block) }
+  }
+
+  if play.step is :moving(from, destinations) {
+    next_survivor_has_a_place(play.game.drive, from, destinations)
+  }
+}
+
+// The rest show that after a move is taken back and made again, the game goes on as it would have.
+// Only proofs use them. They're functions because a lemma can't call a method that edits.
 
 // Taking back a write and making it again changes only the number left.
 pub fn write_is_redone(play: Play, block: BlockId) -> ProofOnly<Bool> {
