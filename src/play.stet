@@ -163,13 +163,16 @@ pub fn Play.choose(edit self, block: BlockId) {
   }
 
   earlier = @game
-  @objection = none
-  @step = apply(edit @game, @step, block) catch refusal {
-    @objection = :bad_choice(refusal)
-    if @step is :warned(_) { :placing } else { @step }
+  progress = apply(edit @game, @step, block) catch refusal {
+    if @step is :warned(_) { @step = :placing }
+    return @refuse(:bad_choice(refusal))
   }
 
-  if @objection is none and @step is :placing { @before_move = earlier }
+  @objection = none
+  match progress {
+    :made_move => (@step, @before_move) = (:placing, earlier)
+    :unfinished(step) => @step = step
+  }
 }
 
 // Takes back the latest move. During an erase or a warning, it only cancels that.
@@ -199,17 +202,19 @@ pub fn Play.take_back(edit self) {
 
 fn Play.refuse(edit self, objection: Objection) { @objection = objection }
 
-// Carries out the choice of a block, and returns the next step, which is :placing if that made a
-// move.
-fn apply(edit game: Game, step: Step, block: BlockId) -> Step {
+// What came of an allowed choice. If it's unfinished, the game is unchanged, and this step is next.
+type Progress = made_move | unfinished(Step)
+
+// Carries out the choice of a block.
+fn apply(edit game: Game, step: Step, block: BlockId) -> Progress {
   match step {
     :placing | :warned(_) => {
       if step != :warned(block) and game.drive.is_dead_end(game.history.incoming(), block) {
-        return :warned(block)
+        return :unfinished(:warned(block))
       }
 
       game.place(block)
-      :placing
+      :made_move
     }
     :choosing_erase => {
       if game.drive.erase_refusal(block) is some(refusal) { fail refusal }
@@ -219,11 +224,11 @@ fn apply(edit game: Game, step: Step, block: BlockId) -> Step {
   }
 }
 
-fn continue_erase(edit game: Game, from: BlockId, take destinations: List<BlockId>) -> Step {
+fn continue_erase(edit game: Game, from: BlockId, take destinations: List<BlockId>) -> Progress {
   if game.drive.after_moves(from, destinations).blocks[from].live_pages() > 0 {
-    return :moving(from, destinations)
+    return :unfinished(:moving(from, destinations))
   }
 
   game.erase(from, destinations)
-  :placing
+  :made_move
 }
