@@ -163,16 +163,14 @@ pub fn Play.choose(edit self, block: BlockId) {
   }
 
   earlier = @game
+  @objection = none
   progress = apply(edit @game, @step, block) catch refusal {
-    if @step is :warned(_) { @step = :placing }
-    return @refuse(:bad_choice(refusal))
+    @objection = :bad_choice(refusal)
+    Progress.unfinished(if @step is :warned(_) { :placing } else { @step })
   }
 
-  @objection = none
-  match progress {
-    :made_move => (@step, @before_move) = (:placing, earlier)
-    :unfinished(step) => @step = step
-  }
+  @step = if progress is :unfinished(step) { step } else { :placing }
+  if progress is :made_move { @before_move = earlier }
 }
 
 // Takes back the latest move. During an erase or a warning, it only cancels that.
@@ -202,7 +200,7 @@ pub fn Play.take_back(edit self) {
 
 fn Play.refuse(edit self, objection: Objection) { @objection = objection }
 
-// What came of an allowed choice. If it's unfinished, the game is unchanged, and this step is next.
+// What came of a choice. If it's unfinished, the game is unchanged, and this step is next.
 type Progress = made_move | unfinished(Step)
 
 // Carries out the choice of a block.

@@ -48,6 +48,8 @@ pub fn erase_is_redone(play: Play, block: BlockId) -> ProofOnly<Bool> {
   again.take_back()
   if made.game.drive == play.game.drive or again.objection is not none { return proof_only(true) }
 
+  // The take-back worked. Without this step, the proof needs the longer search.
+  prove identical(again.game, play.game) and again.take_backs_left == made.take_backs_left - 1
   again.start_erase()
   if play.step is :moving(from, destinations) { again.choose_again(from, destinations) }
   again.choose(block)
