@@ -77,6 +77,7 @@ pub type Play {
       }
   }
 
+  // Only a take-back uses one.
   claim every pub method except [take_back] { @take_backs_left == old @take_backs_left }
 
 pub fn Play.new(take game: Game) -> Play {
@@ -144,7 +145,7 @@ pub fn Play.choose(edit self, block: BlockId) {
   }
 
   // Whatever the step, no file is lost unless its delete has just arrived, and a block gains wear
-  // only by being emptied.
+  // only by being emptied. These two don't go through `has_chosen`, so they'd catch a slip there.
   claim every file: Text {
     @game.drive.copies(file) >= old @game.drive.copies(file)
       or (@game.rounds > old @game.rounds and @game.history.just_deleted().has(file))

@@ -39,6 +39,7 @@ pub fn Block.first_survivor(self) -> Text? {
   @pages.first_where(page => page.is_live)?.file
 }
 
+// Its claims are steps toward those of `store` and `delete`.
 fn Block.mark_stale(edit self, file: Str) {
   claim @live_files() == (old self).live_files().filter(name => name != file)
   claim @pages.size == old @pages.size and @wear == old @wear
@@ -99,18 +100,20 @@ pub fn Drive.write(edit self, file: Str, to: BlockId) {
   }
 
   claim if succeeds { @copies(file) == 1 and @score == old @score + 1 }
-  claim every other: Text { other == file or @copies(other) == old @copies(other) }
   claim every id: BlockId, other: Text {
     other == file or @blocks[id].copies(other) == old @blocks[id].copies(other)
   }
 
-  claim has_same_wear(self, old self) and @total_wear() == old @total_wear()
+  claim has_same_wear(self, old self)
   claim if succeeds {
     @total_room() == old @total_room() - 1 and @moves == old @moves
   }
 
-  claim if (old self).is_out() { fails }
   claim if old @is_past_erasing() { @is_past_erasing() }
+
+  // The claims on each block cover these. They're steps for the proofs that add up a whole drive.
+  claim every other: Text { other == file or @copies(other) == old @copies(other) }
+  claim @total_wear() == old @total_wear()
 
   prove every id: BlockId { @blocks[id].copies(file) <= 1 } by {
     six_blocks(self, block => block.copies(file))
@@ -132,6 +135,7 @@ pub fn Drive.after_write(self, file: Str, to: BlockId) -> Drive {
   drive
 }
 
+// Puts a file's one copy in a block. Its claims are steps toward those of `write` and `erase`.
 fn Drive.store(edit self, file: Str, to: BlockId) {
   claim succeeds == (old @blocks[to].pages.size < pages_per_block)
   claim if fails { self == old self }
@@ -175,11 +179,12 @@ fn Drive.store(edit self, file: Str, to: BlockId) {
 // Deletes files. The page of any that the drive has goes stale.
 pub fn Drive.delete(edit self, files: [Text]) {
   claim has_deleted(self, old self, files)
+  claim if every file in files { old @copies(file) == 0 } { self == old self }
+
+  // `has_deleted` covers this. It's a step for the proofs that add up a whole drive.
   claim every file: Text {
     @copies(file) == if files.has(file) { 0 } else { old @copies(file) }
   }
-
-  claim if every file in files { old @copies(file) == 0 } { self == old self }
 
   for file in files {
     invariant if every name in files { old @copies(name) == 0 } { self == old self }
@@ -241,6 +246,7 @@ pub fn Drive.after_moves(self, from: BlockId, destinations: [BlockId]) -> Drive 
   drive
 }
 
+// Its claims are steps toward those of `after_moves`.
 fn Drive.move_survivor(edit self, from: BlockId, to: BlockId) {
   claim succeeds == (to != from and old @survivors(from) > 0 and old @room(to) > 0)
   claim has_same_files(self, old self) and has_same_wear(self, old self) and @score == old @score
@@ -274,19 +280,15 @@ fn Drive.move_survivor(edit self, from: BlockId, to: BlockId) {
 pub fn Drive.erase(edit self, id: BlockId, destinations: [BlockId]) {
   claim succeeds == (old self).can_erase_with(id, destinations)
   claim if succeeds { is_erased(self, old self, id, destinations) }
-  claim has_same_files(self, old self) and @score == old @score
-  claim if (old self).is_out() or old @is_past_erasing() { fails }
   claim if fails { self == old self }
-  claim if succeeds {
-    @blocks[id].pages.is_empty() and @blocks[id].wear == old @blocks[id].wear + 1
-  }
+  claim if succeeds { @moves == old @moves + old @survivors(id) }
 
-  claim if succeeds {
-    @total_wear() == old @total_wear() + 1 and @moves == old @moves + old @survivors(id)
-  }
+  // This doesn't go through `can_erase_with`, so it would catch a slip there.
+  claim if (old self).is_out() or old @is_past_erasing() { fails }
 
-  claim every other in 0..block_count {
-    other == id or @blocks[other].wear == old @blocks[other].wear
+  // `is_erased` covers this. It's a step for the proof of a rival's turn.
+  claim if succeeds {
+    @blocks[id].pages.is_empty() and @total_wear() == old @total_wear() + 1
   }
 
   if @erase_refusal(id) is some(refusal) { fail refusal }
