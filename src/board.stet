@@ -1,8 +1,8 @@
-// Draws a game in progress. Its messages are in wording.stet.
+// Draws a game in progress. Its keys are in controls.stet, and its messages in wording.stet.
 import extra/term_ui as ui
 import extra/tui { Color, Run, Style }
 import ./game { Game }
-import ./look { alarm, digit_keys, heat_style, muted, name_width, run, strong, timeline }
+import ./look { alarm, heat_style, muted, name_width, run, strong, timeline }
 import ./play { Play }
 import ./rules/drive { BlockId, Drive, Page, block_ids, max_wear, pages_per_block }
 import ./rules/history { History }
@@ -12,13 +12,8 @@ import ./wording
 const block_width = 13
 const history_rows = 8
 
-// How long each write takes when the rivals play on alone.
-const rival_pace = 100ms
-
-// This runs again after every key, so it changes the state only inside a handler.
-pub fn show(edit play: Play) {
+pub fn show(play: Play) {
   shown = play.shown_drive()
-  is_out = play.game.drive.is_out()
   ui.row(() => {
     ui.label("ERASE BY THE BLOCK", style: strong)
     ui.spacer()
@@ -26,7 +21,7 @@ pub fn show(edit play: Play) {
   })
 
   ui.row(() => for id in block_ids { show_block(play, shown, id) })
-  if is_out { show_ending(play.game) } else { show_question(play) }
+  if play.game.drive.is_out() { show_ending(play.game) } else { show_question(play) }
   show_deletes(play.game.history.just_deleted())
   ui.spacer()
   show_history(play.game, play.file_in_hand())
@@ -37,22 +32,6 @@ pub fn show(edit play: Play) {
   }
 
   ui.label(wording.keys(play), style: muted)
-
-  if not is_out {
-    handle_keys(edit play)
-  } else if not play.game.is_over() and ui.every("play on", rival_pace) {
-    play.play_on()
-  }
-}
-
-fn handle_keys(edit play: Play) {
-  for id in block_ids {
-    if ui.is_pressed(:char(digit_keys[id])) { play.choose(id) }
-  }
-
-  if ui.is_pressed(:char('e')) { play.start_erase() }
-  if ui.is_pressed(:char('u')) { play.take_back() }
-  if ui.is_pressed(:escape) { play.cancel() }
 }
 
 fn show_block(play: Play, shown: Drive, id: BlockId) {

@@ -3,6 +3,7 @@ import extra/term_ui as ui
 import extra/tui
 import ./app { App }
 import ./board
+import ./controls
 import ./help
 import ./machine { Machine }
 import ./look { digit_keys, heat_style, muted, run, strong }
@@ -74,7 +75,8 @@ fn show_menu(edit app: App) {
 
 fn show_game(edit app: App) {
   edit play = app.play else panic("a game is under way")
-  board.show(edit play)
+  board.show(play)
+  controls.handle(edit play)
 
   machine = play.game.machine
   if play.game.drive.is_out() {
