@@ -4,7 +4,7 @@ import extra/tui { Color, Run, Style }
 import ./game { Game }
 import ./look { alarm, heat_style, muted, name_width, run, strong, timeline }
 import ./play { Play }
-import ./rules/drive { BlockId, Drive, Page, block_ids, max_wear, pages_per_block }
+import ./rules/drive { BlockId, Drive, Page, block_ids, pages_per_block }
 import ./rules/history { History }
 import ./verdict { verdict }
 import ./wording
@@ -36,7 +36,7 @@ pub fn show(play: Play) {
 
 fn show_block(play: Play, shown: Drive, id: BlockId) {
   block = shown.blocks[id]
-  hearts = if block.is_worn_out() { "worn" } else { "♥".repeat(max_wear - block.wear) }
+  hearts = if block.is_worn_out() { "worn" } else { "♥".repeat(block.hearts()) }
   ui.panel(
     "{id + 1} {hearts}",
     width: :fixed(block_width),
@@ -132,7 +132,7 @@ fn show_score(name: Str, drive: Drive, history: History) {
     }
 
     runs.push(run("·".repeat(block.free_pages()), muted))
-    runs.push(run(if block.is_worn_out() { "   " } else { "♥{max_wear - block.wear} " }))
+    runs.push(run(if block.is_worn_out() { "   " } else { "♥{block.hearts()} " }))
   }
 
   if drive.is_out() { runs.push(run("out", alarm)) }

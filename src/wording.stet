@@ -1,7 +1,7 @@
 // The messages on the board, apart from the verdict.
 import ./game { Game }
 import ./play { Objection, Play }
-import ./rules/drive { Drive, Refusal, max_wear }
+import ./rules/drive { Drive, Refusal }
 import ./rules/history { window }
 
 pub const history_title = "The last {window} writes, with the newest at the right"
@@ -54,7 +54,7 @@ fn refusal_text(refusal: Refusal) -> Text {
 pub fn deletes(files: [Text]) -> Text { "Just deleted: {files.join(", ")}" }
 
 pub fn why_out(drive: Drive) -> Text {
-  unused = drive.blocks.sum(block => max_wear - block.wear)
+  unused = drive.blocks.sum(block => block.hearts())
   cause = if unused == 0 {
     "every block is full and worn out"
   } else {

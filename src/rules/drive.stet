@@ -30,6 +30,9 @@ pub fn Block.live_pages(self) -> Int { @pages.count(page => page.is_live) }
 
 pub fn Block.stale_pages(self) -> Int { @pages.count(page => not page.is_live) }
 
+// The erases that it has left. Wear counts up as these count down.
+pub fn Block.hearts(self) -> Int { max_wear - @wear }
+
 pub fn Block.is_worn_out(self) -> Bool { @wear == max_wear }
 
 // The file that has to move next before the block can be erased.
